@@ -1,0 +1,13 @@
+# Notes
+
+## Open questions about the spec
+- **Is an insertion within capacity sure to succeed?** The spec lets one fail "when the table is crowded", and doesn't say when that is. We size the table so that distinct items almost always fit, and promise no more.
+- **Should a filter be saved and loaded?** A storage engine might want that, but the spec doesn't ask for it, so a filter lives only in memory.
+
+## Rules that must always hold
+1. An item that I stored is never denied, as long as I remove only what I inserted, and no more often than I inserted it.
+2. Each insertion stores one more copy, and each removal takes away just one.
+3. An insertion that fails leaves my filter exactly as it was.
+4. A lookup or a removal examines just two buckets, however full the filter is.
+5. With a good hash, the filter holds as many distinct items as I asked for, and its false positives then average no more than the rate I asked for.
+6. No setting, item or order of calls crashes my program or hangs it, given the memory for the table.
