@@ -6,6 +6,9 @@ import ./buckets { BucketCount, Buckets, Width, slots_per_bucket }
 // What an empty slot holds. No fingerprint is 0.
 const vacant: u64 = 0
 
+// An insertion gives up after this many evictions.
+const max_evictions = 250
+
 // Why an insertion failed. `crowded` means that no room was found, and a larger filter would help.
 // `too_many_copies` means that both of the item's buckets hold nothing but its fingerprint.
 pub type InsertError = crowded | too_many_copies
@@ -24,12 +27,12 @@ InsertError is Shown {
 data Entry { bucket: Int, fingerprint: u64 }
 
 // The number of buckets is even, which `other_bucket` relies on.
-pub type Table { buckets: Buckets, pub readonly size: Size } where buckets.count % 2 == 0
+pub type Table { buckets: Buckets, seed: u64, pub readonly size: Size } where buckets.count % 2 == 0
 
-pub fn Table.new(bucket_count: BucketCount, width: Width) -> Table {
+pub fn Table.new(bucket_count: BucketCount, width: Width, seed: u64) -> Table {
   require bucket_count % 2 == 0
 
-  Table { buckets: Buckets.new(bucket_count, width), size: 0 }
+  Table { buckets: Buckets.new(bucket_count, width), seed, size: 0 }
 }
 
 pub fn Table.size_in_bytes(self) -> Int { @buckets.size_in_bytes() }
@@ -50,7 +53,10 @@ pub fn Table.insert(edit self, hash: u64) fails InsertError {
   } else if holds_only(@buckets, bucket, fingerprint) and holds_only(@buckets, other, fingerprint) {
     fail :too_many_copies
   } else {
-    fail :crowded
+    // The choices come from the seed and the hash, so there's no generator for a failure to rewind.
+    var choices = @seed ^ hash
+    start = if splitmix.next(edit choices) % 2 == 0 { bucket } else { other }
+    if not force_into(edit @buckets, start, fingerprint, choices, max_evictions) { fail :crowded }
   }
 
   @size += 1
@@ -64,6 +70,40 @@ pub fn Table.remove(edit self, hash: u64) -> Bool {
   @buckets.set(slot, vacant)
   @size -= 1
   true
+}
+
+// Puts a fingerprint in a full bucket, by evicting one that's there to its other bucket, which may
+// evict another in turn. If that finds no room, each call undoes its own eviction and returns
+// false.
+fn force_into(
+  edit buckets: Buckets,
+  bucket: Int,
+  fingerprint: u64,
+  choices: u64,
+  evictions_left: Size,
+) -> Bool {
+  if evictions_left == 0 { return false }
+
+  // Trying all four before choosing at random makes the chain several times shorter, and their
+  // cache misses overlap.
+  first = bucket * slots_per_bucket
+  for slot in first..first + slots_per_bucket {
+    resident = buckets.get(slot)
+    if buckets.find(other_bucket(buckets.count, bucket, resident), vacant) is some(room) {
+      buckets.set(room, resident)
+      buckets.set(slot, fingerprint)
+      return true
+    }
+  }
+
+  var later_choices = choices
+  slot = first + Int(splitmix.next(edit later_choices) % slots_per_bucket)
+  evicted = buckets.get(slot)
+  buckets.set(slot, fingerprint)
+  next = other_bucket(buckets.count, bucket, evicted)
+  if force_into(edit buckets, next, evicted, later_choices, evictions_left - 1) { return true }
+  buckets.set(slot, evicted)
+  false
 }
 
 // Reads the hash as a fraction, whose leading part picks the bucket and whose remainder picks the

@@ -1,3 +1,4 @@
+import random
 import ./buckets { max_buckets, max_width, min_width }
 
 test "a fingerprint's two buckets differ, and each leads to the other" (fingerprint: u64) {
@@ -10,7 +11,7 @@ test "a fingerprint's two buckets differ, and each leads to the other" (fingerpr
 }
 
 test "a hash fits eight times, and each removal takes one copy" (hash: u64) {
-  var filter = Table.new(each(2, 50), each(min_width, 16, 17, max_width))
+  var filter = Table.new(each(2, 50), each(min_width, 16, 17, max_width), seed: 0)
   for _ in 0..8 { filter.insert(hash) }
   expect filter.insert(hash) fails :too_many_copies
   for left in reverse 0..8 {
@@ -22,7 +23,7 @@ test "a hash fits eight times, and each removal takes one copy" (hash: u64) {
 }
 
 test "removing a hash keeps another that has the same fingerprint and buckets" {
-  var filter = Table.new(2, min_width)
+  var filter = Table.new(2, min_width, seed: 0)
   filter.insert(0)
   var twin: u64 = 1
   while not filter.may_contain(twin) { twin += 1 }
@@ -32,9 +33,55 @@ test "removing a hash keeps another that has the same fingerprint and buckets" {
 }
 
 test "a full table refuses a new hash, and takes it once there's room" {
-  var filter = Table.new(2, 16)
+  var filter = Table.new(2, 16, seed: 0)
   for hash in 0..8 { filter.insert(u64(hash)) }
   expect filter.insert(8) fails :crowded
   expect filter.remove(3)
   expect filter.insert(8) succeeds
+}
+
+// Inserts 0, 1, 2 and so on, until one is refused.
+fn filled(bucket_count: BucketCount, width: Width, seed: u64) -> Table {
+  var filter = Table.new(bucket_count, width, seed)
+  loop {
+    filter.insert(u64(filter.size)) catch _ { return filter }
+  }
+}
+
+test "evictions fill over 95% of the slots, and lose nothing" {
+  filter = filled(1000, each(min_width, 13, 16, 23), seed: 1)
+  expect filter.size > 3800
+  for hash in 0..filter.size { expect filter.may_contain(u64(hash)) }
+}
+
+test "the same seed evicts the same way, and another seed doesn't" {
+  expect filled(100, 12, seed: 1) == filled(100, 12, seed: 1)
+  expect filled(100, 12, seed: 1).buckets != filled(100, 12, seed: 2).buckets
+}
+
+// The hashes repeat, and there are more insertions than removals, so the table stays nearly full.
+test "a crowded table keeps every copy, and a refusal changes no byte" (seed: u64, width: Width) {
+  var filter = Table.new(each(2, 6, 16), width, seed), stored = List<u64>()
+  var rng = random.new(seed), refusals = 0
+  for _ in 0..200 {
+    if stored.is_empty() or rng.chance(0.8) {
+      hash = u64(rng.below(80))
+      before = filter
+      filter.insert(hash) catch _ {
+        expect filter == before
+        refusals += 1
+        continue
+      }
+
+      stored.push(hash)
+    } else {
+      expect filter.remove(stored.swap_remove(rng.below(stored.size)))
+    }
+
+    expect filter.size == stored.size and stored.all(hash => filter.may_contain(hash))
+  }
+
+  expect refusals > 0
+  for hash in stored { expect filter.remove(hash) }
+  expect filter == Table.new(filter.buckets.count, width, seed)
 }
