@@ -1,0 +1,53 @@
+// Works out the table that a capacity and a false-positive rate call for.
+
+import ./buckets { BucketCount, Width, max_width, min_width, slots_per_bucket }
+
+// Twice this would need more than `max_buckets`, which is as many as a list can hold.
+pub const max_capacity = 1 << 44
+
+// Insertions begin to fail when a large table is about 96.3% full.
+const load_percent = 95
+
+// A small table's luck varies more, by up to some 30 items in a million trials.
+const spare_slots = 64
+
+const possible_hashes = 18_446_744_073_709_551_616.0  // 2^64
+
+// Why a filter couldn't be made. `rate_too_low` means that even a perfect 64-bit hash would give
+// more false positives than were asked for, or very nearly.
+pub type SettingsError = capacity_out_of_range | rate_out_of_range | rate_too_low
+
+SettingsError is Shown {
+  fn text(self) -> Text {
+    match self {
+      :capacity_out_of_range => "the capacity has to be from 0 to {max_capacity}"
+      :rate_out_of_range => "the false-positive rate has to be more than 0 and less than 1"
+      :rate_too_low => "a 64-bit hash can't reach that false-positive rate at that capacity"
+    }
+  }
+}
+
+pub data Shape { bucket_count: BucketCount, width: Width } where bucket_count % 2 == 0
+
+// Chooses the narrowest fingerprints that meet the rate when the filter is at capacity.
+pub fn shape_for(capacity: Int, false_positive_rate: F64) -> Shape fails SettingsError {
+  if not (0 <= capacity <= max_capacity) { fail :capacity_out_of_range }
+  if not (0.0 < false_positive_rate < 1.0) { fail :rate_out_of_range }  // This refuses NaN too.
+
+  slot_count = (capacity * 100).ceil_div(load_percent) + spare_slots
+  bucket_count = 2 * slot_count.ceil_div(2 * slots_per_bucket)
+  for width in min_width..=max_width {
+    shape = Shape { bucket_count, width }
+    if shape.rate_when_holding(capacity) <= false_positive_rate { return shape }
+  }
+
+  fail :rate_too_low
+}
+
+// An upper bound on the expected false-positive rate. A hash picks a bucket and a fingerprint, and
+// two such picks match each stored item. The hashes can't be shared out quite evenly, so one pick
+// may get one more than its share, which matters when the fingerprints are very wide.
+fn Shape.rate_when_holding(self, items: Int) -> F64 {
+  picks = F64(@bucket_count) * F64((1 << @width) - 1)
+  2.0 * F64(items) * (1.0 / picks + 1.0 / possible_hashes)
+}

@@ -1,0 +1,101 @@
+// These see the package as its users do.
+
+import cuckoo { Filter }
+import xxh
+
+fn hash_name(name: Str) -> u64 { xxh.xxh64(name) }
+fn hash_bytes(key: [u8]) -> u64 { xxh.xxh64(key) }
+
+// As weak as a hash without collisions can be.
+fn hash_number(number: Int) -> u64 { u64.wrap(number) }
+
+fn numbers(capacity: Int, rate: F64, seed: u64 = 0) -> Filter<Int> {
+  Filter<Int>.new(hash_number, capacity, rate, seed)
+}
+
+test "a name is found until its last copy is removed" {
+  var seen = Filter<Str>.new(hash_name, capacity: 1000, false_positive_rate: 0.01, seed: 7)
+  seen.insert("heron")
+  seen.insert("heron")
+  expect seen.size() == 2 and seen.capacity == 1000 and not seen.may_contain("otter")
+  expect seen.remove("heron") and seen.may_contain("heron")
+  expect seen.remove("heron") and not seen.may_contain("heron")
+  expect not seen.remove("heron") and seen.size() == 0
+}
+
+type Segment { keys: Filter<[u8]> }
+
+fn segment_of(count: Int) -> Segment {
+  var keys = Filter<[u8]>.new(hash_bytes, count, 0.001, seed: 0)
+  for n in 0..count { keys.insert("key {n}") }
+  Segment { keys }
+}
+
+test "a filter outlives the keys that it borrowed" {
+  segment = segment_of(10)
+  expect segment.keys.may_contain("key 9") and not segment.keys.may_contain("key 10")
+}
+
+fn same_hash(_number: Int, hash: u64) -> u64 { hash }
+
+test "the worst possible hash is refused its ninth item, and denies none" {
+  var filter = Filter<Int>.new(same_hash(_, each(0, u64.max_value())), 100, 0.01, seed: 0)
+  for n in 0..8 { filter.insert(n) }
+  expect filter.insert(8) fails :too_many_copies
+  for n in 0..8 { expect filter.may_contain(n) and filter.remove(n) }
+}
+
+test "a filter takes as many distinct items as its capacity" {
+  capacity = each(0..300)
+  var filter = numbers(capacity, 0.03)
+  for n in 0..capacity { expect filter.insert(1000 * capacity + n) succeeds }
+}
+
+test "at capacity, the false positives are within the rate, but not wastefully far" {
+  rate = each(0.03, 0.01, 0.001)
+  var filter = numbers(20_000, rate), false_positives = 0
+  for n in 0..20_000 { filter.insert(n) }
+  for n in 20_000..220_000 { false_positives += Int(filter.may_contain(n)) }
+
+  // Chance moves the count by about its square root.
+  allowed = rate * 200_000.0
+  expect allowed / 2.0 < F64(false_positives) < allowed + 3.0 * allowed.sqrt()
+}
+
+test "a million items at 1% take under 11 bits each" {
+  expect numbers(1_000_000, 0.01).size_in_bytes() * 8 < 11_000_000
+}
+
+type Step = insert_run(u8, u8) | remove(u8)
+type Steps = List<Step> where it.size <= 20
+
+// Runs of numbers overlap, and soon overfill the filter.
+test "a filter agrees with a plain list of its items" (steps: Steps, seed: u64) {
+  rate = each(0.5, 1e-15)
+  var filter = numbers(10, rate, seed), model = List<Int>()
+  for step in steps {
+    match step {
+      :insert_run(first, count) => for n in Int(first)..Int(first) + count % 64 {
+        filter.insert(n) catch _ { continue }
+        model.push(n)
+      }
+      :remove(pick) => if not model.is_empty() {
+        expect filter.remove(model.swap_remove(Int(pick) % model.size))
+      }
+    }
+
+    expect filter.size() == model.size and model.all(n => filter.may_contain(n))
+  }
+
+  // At the lower rate, a false positive here would be a bug and not bad luck.
+  if rate < 0.5 {
+    for n in 0..320 { expect filter.may_contain(n) == model.has(n) }
+  }
+}
+
+test "a failure says what went wrong" {
+  expect "{cuckoo.InsertError.crowded}" == "the filter is too crowded to take the item"
+  expect numbers(-1, 0.01) fails :capacity_out_of_range
+  expect "{cuckoo.SettingsError.capacity_out_of_range}"
+    == "the capacity has to be from 0 to 17592186044416"
+}
