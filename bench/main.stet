@@ -1,0 +1,61 @@
+// Fills a filter to its capacity and empties it again, and prints the time that each kind of call
+// took. It exits with 1 if an item was refused or denied, or there were too many false positives.
+
+import cuckoo { Filter }
+
+fn hash_number(number: Int) -> u64 { u64.wrap(number) }
+
+// Calls `call` on each number, and returns how many of the calls returned true.
+inline fn timed_count(label: Str, from: Int, to: Int, call: fn(Int) -> Bool) -> Int {
+  start = Clock.monotonic()
+  var count = 0
+  for n in from..to { count += Int(call(n)) }
+  nanoseconds = (Clock.monotonic() - start).float_seconds() * 1e9 / F64(to - from)
+  Console.print("  {label.pad_end(16)}{nanoseconds.to_fixed(1).pad_start(6)} ns  {count} true")
+  count
+}
+
+fn keeps_promises(capacity: Int, rate: F64) -> Bool {
+  var filter = Filter<Int>.new(hash_number, capacity, rate, seed: 1)
+  bits = 8.0 * F64(filter.size_in_bytes()) / F64(capacity)
+  Console.print(
+    "{capacity.with_commas()} items at a rate of {rate}, in {bits.to_fixed(1)} bits each"
+  )
+
+  inserted = timed_count("insert", 0, capacity, n => {
+    filter.insert(n) catch _ { return false }
+    true
+  })
+
+  found = timed_count("look up stored", 0, capacity, n => filter.may_contain(n))
+  false_positives =
+    timed_count("look up absent", capacity, 2 * capacity, n => filter.may_contain(n))
+  removed = timed_count("remove", 0, capacity, n => filter.remove(n))
+
+  // Chance moves the count of false positives by about its square root.
+  allowed = rate * F64(capacity)
+  is_within_rate = F64(false_positives) <= allowed + 3.0 * allowed.sqrt()
+  inserted == capacity and found == capacity and removed == capacity and is_within_rate
+}
+
+// Returns the exit code.
+pub fn run(capacity: Int) -> u8 {
+  for rate in [0.03, 0.01, 0.001, 0.000_001] {
+    if not keeps_promises(capacity, rate) {
+      Log.line("the filter broke a promise at a rate of {rate}")
+      return 1
+    }
+  }
+
+  0
+}
+
+fn main() -> u8 {
+  args = Env.args()
+  if args.size == 1 and args[0].to_int() is some(capacity) and capacity >= 1 {
+    return run(capacity)
+  }
+
+  Log.line("usage: bench CAPACITY")
+  2
+}
