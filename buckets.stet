@@ -15,6 +15,9 @@ pub const max_buckets = 1 << 43
 pub type Width = Int where min_width <= it <= max_width
 pub type BucketCount = Int where 1 <= it <= max_buckets
 
+// Up to this width, one 64-bit load reads a whole bucket, and its slots are compared all at once.
+const max_narrow_width = 16
+
 // The last slot's load runs past the slot, by less than this many bytes.
 const padding = 8
 
@@ -22,13 +25,24 @@ pub type Buckets {
   pub readonly count: BucketCount,
   pub readonly width: Width,
   pub readonly max_value: u64,
+  // The lowest and the highest bit of each slot in a narrow bucket.
+  low_bits: u64,
+  high_bits: u64,
   bytes: List<u8>,
-}
+} where bytes.size == count * slots_per_bucket * width / 8 + padding
 
 // Every slot starts at 0.
 pub fn Buckets.new(count: BucketCount, width: Width) -> Buckets {
   bytes = List.filled(count * slots_per_bucket * width / 8 + padding, u8(0))
-  Buckets { count, width, max_value: (u64(1) << width) - 1, bytes }
+  low_bits = low_bits_of(width)
+  high_bits = low_bits << (width - 1)
+  Buckets { count, width, max_value: (u64(1) << width) - 1, low_bits, high_bits, bytes }
+}
+
+fn low_bits_of(width: Width) -> u64 {
+  if width > max_narrow_width { return 0 }
+  one = u64(1)
+  one | (one << width) | (one << (2 * width)) | (one << (3 * width))
 }
 
 pub fn Buckets.slot_count(self) -> Int { @count * slots_per_bucket }
@@ -38,8 +52,15 @@ pub fn Buckets.size_in_bytes(self) -> Int { @bytes.size }
 pub fn Buckets.get(self, slot: Int) -> u64 {
   require 0 <= slot < @slot_count()
 
+  @bits_from(slot) & @max_value
+}
+
+// Returns the slot's bits, with those of the slots after it above them.
+inline fn Buckets.bits_from(self, slot: Int) -> u64 {
+  require 0 <= slot < @slot_count()
+
   bit = slot * @width
-  (@bytes.load_le64(bit >> 3) >> (bit & 7)) & @max_value
+  @bytes.load_le64(bit >> 3) >> (bit & 7)
 }
 
 pub fn Buckets.set(edit self, slot: Int, value: u64) {
@@ -50,20 +71,64 @@ pub fn Buckets.set(edit self, slot: Int, value: u64) {
   @bytes.store_le64(bit >> 3, others | (value <<% (bit & 7)))
 }
 
-// Returns the bucket's first slot that holds the value.
-pub fn Buckets.find(self, bucket: Int, value: u64) -> Int? {
+// Which slot holds a value is unpredictable, so the searches below avoid branching on it.
+
+pub inline fn Buckets.has(self, bucket: Int, value: u64) -> Bool {
   require 0 <= bucket < @count, value <= @max_value
 
+  if @width <= max_narrow_width { return @marks(bucket, value) != 0 }
   first = bucket * slots_per_bucket
-  for slot in first..first + slots_per_bucket {
-    if @get(slot) == value { return slot }
-  }
-
-  none
+  (@get(first) == value)
+    | (@get(first + 1) == value)
+    | (@get(first + 2) == value)
+    | (@get(first + 3) == value)
 }
 
-pub fn Buckets.has(self, bucket: Int, value: u64) -> Bool {
+// Returns the bucket's first slot that holds the value.
+pub inline fn Buckets.find(self, bucket: Int, value: u64) -> Int? {
   require 0 <= bucket < @count, value <= @max_value
 
-  @find(bucket, value) is not none
+  offset = @slots_before(bucket, value)
+  if offset < slots_per_bucket { bucket * slots_per_bucket + offset } else { none }
+}
+
+// Returns the first slot that holds the value, in `bucket` or else in `other`. Both buckets are
+// always read, so that their cache misses overlap.
+pub inline fn Buckets.find_in_either(self, bucket: Int, other: Int, value: u64) -> Int? {
+  require 0 <= bucket < @count, 0 <= other < @count, value <= @max_value
+
+  here = @slots_before(bucket, value)
+  there = @slots_before(other, value)
+  if min(here, there) == slots_per_bucket { return none }
+  slot_here = bucket * slots_per_bucket + here
+  slot_there = other * slots_per_bucket + there
+  if here < slots_per_bucket { slot_here } else { slot_there }
+}
+
+// Counts the bucket's slots before the first that holds the value, which is all four if none does.
+inline fn Buckets.slots_before(self, bucket: Int, value: u64) -> Int {
+  require 0 <= bucket < @count, value <= @max_value
+
+  if @width <= max_narrow_width {
+    marks = @marks(bucket, value)
+    return ((marks -% 1) & ~marks & @high_bits).count_ones()
+  }
+
+  first = bucket * slots_per_bucket
+  var count = slots_per_bucket
+  for offset in reverse 0..slots_per_bucket {
+    if @get(first + offset) == value { count = offset }
+  }
+
+  count
+}
+
+// Sets the top bit of a narrow bucket's first slot that holds the value, and no bit below it. The
+// XOR turns that slot to 0, which is the only number that gains a top bit when 1 is subtracted. The
+// borrow may mark later slots wrongly.
+inline fn Buckets.marks(self, bucket: Int, value: u64) -> u64 {
+  require 0 <= bucket < @count, value <= @max_value
+
+  differences = @bits_from(bucket * slots_per_bucket) ^ (value *% @low_bits)
+  (differences -% @low_bits) & ~differences & @high_bits
 }

@@ -21,6 +21,10 @@ test "slots of every width behave like a plain list" {
       position = model[4 * bucket..4 * bucket + 4].find(wanted)
       expect buckets.find(bucket, wanted) == position.map(at => 4 * bucket + at)
       expect buckets.has(bucket, wanted) == (position is not none)
+
+      other = (bucket + 1) % 3
+      expect buckets.find_in_either(bucket, other, wanted)
+        == (buckets.find(bucket, wanted) else buckets.find(other, wanted))
     }
   }
 }

@@ -48,7 +48,7 @@ pub fn Table.may_contain(self, hash: u64) -> Bool {
 pub fn Table.insert(edit self, hash: u64) fails InsertError {
   Entry { bucket, fingerprint } = entry_for(@buckets, hash)
   other = other_bucket(@buckets.count, bucket, fingerprint)
-  if find_in_either(@buckets, bucket, other, vacant) is some(slot) {
+  if @buckets.find_in_either(bucket, other, vacant) is some(slot) {
     @buckets.set(slot, fingerprint)
   } else if holds_only(@buckets, bucket, fingerprint) and holds_only(@buckets, other, fingerprint) {
     fail :too_many_copies
@@ -66,7 +66,7 @@ pub fn Table.insert(edit self, hash: u64) fails InsertError {
 pub fn Table.remove(edit self, hash: u64) -> Bool {
   Entry { bucket, fingerprint } = entry_for(@buckets, hash)
   other = other_bucket(@buckets.count, bucket, fingerprint)
-  slot = find_in_either(@buckets, bucket, other, fingerprint) else return false
+  slot = @buckets.find_in_either(bucket, other, fingerprint) else return false
   @buckets.set(slot, vacant)
   @size -= 1
   true
@@ -125,10 +125,6 @@ fn entry_for(buckets: Buckets, hash: u64) -> Entry {
 fn other_bucket(count: BucketCount, bucket: Int, fingerprint: u64) -> Int {
   sum = 2 * Int(splitmix.mix(fingerprint).mul_high(u64(count / 2))) + 1
   if bucket <= sum { sum - bucket } else { sum - bucket + count }
-}
-
-fn find_in_either(buckets: Buckets, bucket: Int, other: Int, value: u64) -> Int? {
-  buckets.find(bucket, value) else buckets.find(other, value)
 }
 
 fn holds_only(buckets: Buckets, bucket: Int, fingerprint: u64) -> Bool {
