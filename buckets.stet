@@ -1,6 +1,10 @@
 // The filter's memory: buckets of four slots, whose values are packed end to end with no spare
 // bits. Slot `n` of bucket `b` is slot `4 * b + n` of the whole.
 
+part proofs/buckets
+
+import cursor/low_bits { bit_at }
+
 pub const slots_per_bucket = 4
 
 // A slot is read by one 64-bit load, and may begin 7 bits into that load's first byte.
@@ -30,13 +34,20 @@ pub type Buckets {
   high_bits: u64,
   bytes: List<u8>,
 } where bytes.size == count * slots_per_bucket * width / 8 + padding
+  claim @max_value == (u64(1) << @width) - 1
+  claim @low_bits == low_bits_of(@width) and @high_bits == @low_bits <<% (@width - 1)
 
 // Every slot starts at 0.
 pub fn Buckets.new(count: BucketCount, width: Width) -> Buckets {
+  claim result.count == count and result.width == width
+  claim every value in result.slots() { value == 0 }
+
   bytes = List.filled(count * slots_per_bucket * width / 8 + padding, u8(0))
   low_bits = low_bits_of(width)
   high_bits = low_bits << (width - 1)
-  Buckets { count, width, max_value: (u64(1) << width) - 1, low_bits, high_bits, bytes }
+  buckets = Buckets { count, width, max_value: (u64(1) << width) - 1, low_bits, high_bits, bytes }
+  proof zero_bytes_are_zero_slots(buckets)
+  buckets
 }
 
 fn low_bits_of(width: Width) -> u64 {
@@ -51,6 +62,7 @@ pub fn Buckets.size_in_bytes(self) -> Int { @bytes.size }
 
 pub fn Buckets.get(self, slot: Int) -> u64 {
   require 0 <= slot < @slot_count()
+  claim result == @slots()[slot] and result <= @max_value
 
   @bits_from(slot) & @max_value
 }
@@ -65,10 +77,16 @@ inline fn Buckets.bits_from(self, slot: Int) -> u64 {
 
 pub fn Buckets.set(edit self, slot: Int, value: u64) {
   require 0 <= slot < @slot_count(), value <= @max_value
+  claim @count == old @count and @width == old @width and @max_value == old @max_value
+  claim @slots() == (old self).slots().with_item_at(slot, value)
+  claim @differs_only_at(slot, old self)
 
   bit = slot * @width
   others = @bytes.load_le64(bit >> 3) & ~(@max_value <<% (bit & 7))
-  @bytes.store_le64(bit >> 3, others | (value <<% (bit & 7)))
+  word = others | (value <<% (bit & 7))
+  @bytes.store_le64(bit >> 3, word)
+  proof store_replaces_bits(old @bytes, @bytes, bit, @width, value, word)
+  proof replaced_bits_are_one_slot(old self, self, slot, value)
 }
 
 // Which slot holds a value is unpredictable, so the searches below avoid branching on it.
@@ -131,4 +149,32 @@ inline fn Buckets.marks(self, bucket: Int, value: u64) -> u64 {
 
   differences = @bits_from(bucket * slots_per_bucket) ^ (value *% @low_bits)
   (differences -% @low_bits) & ~differences & @high_bits
+}
+
+// The claims above are written in terms of these definitions.
+
+// The value of every slot, in order.
+pub spec fn Buckets.slots(self) -> [u64] {
+  claim result.size == @count * slots_per_bucket
+
+  range_list(0, @count * slots_per_bucket).map(slot => number_at(@bytes, slot * @width, @width))
+}
+
+// Whether the two are the same in every bit of memory, padding included, outside one slot.
+pub spec fn Buckets.differs_only_at(self, slot: Int, other: Buckets) -> Bool {
+  opaque
+  @count == other.count
+    and @width == other.width
+    and same_bits_outside(@bytes, other.bytes, slot * @width, @width)
+}
+
+spec fn same_bits_outside(a: [u8], b: [u8], at: Int, width: Int) -> Bool {
+  every bit in 0..8 * a.size { at <= bit < at + width or bit_at(a, bit) == bit_at(b, bit) }
+}
+
+// The number that's stored in `width` bits, from bit `at` on.
+spec fn number_at(bytes: [u8], at: Int, width: Width) -> u64 {
+  opaque
+  if at < 0 or at / 8 + 8 > bytes.size { return 0 }
+  (bytes.load_le64(at / 8) >> (at % 8)) & ((u64(1) << width) - 1)
 }
