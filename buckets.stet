@@ -93,6 +93,7 @@ pub fn Buckets.set(edit self, slot: Int, value: u64) {
 
 pub inline fn Buckets.has(self, bucket: Int, value: u64) -> Bool {
   require 0 <= bucket < @count, value <= @max_value
+  claim result == (@count_in(bucket, value) > 0)
 
   if @width <= max_narrow_width { return @marks(bucket, value) != 0 }
   first = bucket * slots_per_bucket
@@ -105,6 +106,12 @@ pub inline fn Buckets.has(self, bucket: Int, value: u64) -> Bool {
 // Returns the bucket's first slot that holds the value.
 pub inline fn Buckets.find(self, bucket: Int, value: u64) -> Int? {
   require 0 <= bucket < @count, value <= @max_value
+  claim (result is none) == (@count_in(bucket, value) == 0)
+  claim if result is some(slot) {
+    0 <= slot < @slot_count() and slot / slots_per_bucket == bucket
+  }
+
+  claim if result is some(slot) { @slots()[slot] == value }
 
   offset = @slots_before(bucket, value)
   if offset < slots_per_bucket { bucket * slots_per_bucket + offset } else { none }
@@ -114,6 +121,11 @@ pub inline fn Buckets.find(self, bucket: Int, value: u64) -> Int? {
 // always read, so that their cache misses overlap.
 pub inline fn Buckets.find_in_either(self, bucket: Int, other: Int, value: u64) -> Int? {
   require 0 <= bucket < @count, 0 <= other < @count, value <= @max_value
+  claim (result is none) == (@count_in(bucket, value) + @count_in(other, value) == 0)
+  claim if result is some(slot) { 0 <= slot < @slot_count() }
+  claim if result is some(slot) {
+    @slots()[slot] == value and [bucket, other].has(slot / slots_per_bucket)
+  }
 
   here = @slots_before(bucket, value)
   there = @slots_before(other, value)
@@ -126,6 +138,8 @@ pub inline fn Buckets.find_in_either(self, bucket: Int, other: Int, value: u64) 
 // Counts the bucket's slots before the first that holds the value, which is all four if none does.
 inline fn Buckets.slots_before(self, bucket: Int, value: u64) -> Int {
   require 0 <= bucket < @count, value <= @max_value
+  claim 0 <= result <= slots_per_bucket
+  claim result == @first_offset(bucket, value)
 
   if @width <= max_narrow_width {
     marks = @marks(bucket, value)
@@ -146,7 +160,11 @@ inline fn Buckets.slots_before(self, bucket: Int, value: u64) -> Int {
 // borrow may mark later slots wrongly.
 inline fn Buckets.marks(self, bucket: Int, value: u64) -> u64 {
   require 0 <= bucket < @count, value <= @max_value
+  proved require @width <= max_narrow_width
+  claim (result == 0) == (@first_offset(bucket, value) == slots_per_bucket)
+  claim ((result -% 1) & ~result & @high_bits).count_ones() == @first_offset(bucket, value)
 
+  proof narrow_search_is_right(self, bucket, value)
   differences = @bits_from(bucket * slots_per_bucket) ^ (value *% @low_bits)
   (differences -% @low_bits) & ~differences & @high_bits
 }
@@ -158,6 +176,37 @@ pub spec fn Buckets.slots(self) -> [u64] {
   claim result.size == @count * slots_per_bucket
 
   range_list(0, @count * slots_per_bucket).map(slot => number_at(@bytes, slot * @width, @width))
+}
+
+// How many of the bucket's slots hold the value.
+pub spec fn Buckets.count_in(self, bucket: Int, value: u64) -> Int {
+  if not (0 <= bucket < @count) { return 0 }
+  first = bucket * slots_per_bucket
+  Int(@slots()[first] == value)
+    + Int(@slots()[first + 1] == value)
+    + Int(@slots()[first + 2] == value)
+    + Int(@slots()[first + 3] == value)
+}
+
+spec fn Buckets.first_offset(self, bucket: Int, value: u64) -> Int {
+  require 0 <= bucket < @count
+
+  first = bucket * slots_per_bucket
+  first_of(value, @slots()[first], @slots()[first + 1], @slots()[first + 2], @slots()[first + 3])
+}
+
+spec fn first_of(value: u64, a: u64, b: u64, c: u64, d: u64) -> Int {
+  if a == value {
+    0
+  } else if b == value {
+    1
+  } else if c == value {
+    2
+  } else if d == value {
+    3
+  } else {
+    4
+  }
 }
 
 // Whether the two are the same in every bit of memory, padding included, outside one slot.

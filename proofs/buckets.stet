@@ -151,3 +151,126 @@ pub proof fn undoing_restores(before: Buckets, changed: Buckets, after: Buckets,
     same_bits_are_same_byte(after.bytes, before.bytes, i)
   }
 }
+
+// The value of a narrow bucket's slot, given the bucket's bits.
+spec fn lane(word: u64, width: Width, offset: Int) -> u64 {
+  require width <= max_narrow_width, 0 <= offset < slots_per_bucket
+
+  (word >> (offset * width)) & ((u64(1) << width) - 1)
+}
+
+proof fn shifted_bit(word: u64, shift: Int, k: Int) {
+  require 0 <= shift, 0 <= k, shift + k < 64
+  claim has_bit(word >> shift, k) == has_bit(word, shift + k)
+}
+
+// A bucket begins on a byte or halfway through one, and only if its width is odd. So even at 15
+// bits a slot, one load has all of it.
+proof fn lane_is_slot(buckets: Buckets, bucket: Int, offset: Int) {
+  require buckets.width <= max_narrow_width,
+    0 <= bucket < buckets.count,
+    0 <= offset < slots_per_bucket
+  claim lane(buckets.bits_from(bucket * slots_per_bucket), buckets.width, offset)
+    == buckets.slots()[bucket * slots_per_bucket + offset]
+
+  width = buckets.width
+  first = bucket * slots_per_bucket
+  at = first * width
+  slot_is_in_bytes(buckets, first)
+  slot_is_in_bytes(buckets, first + offset)
+  word = buckets.bytes.load_le64(at / 8) >> (at % 8)
+  prove word == buckets.bits_from(first)
+  prove at % 8 + offset * width + width <= 64 by { cases width }
+  prove (first + offset) * width == at + offset * width
+  low_bits.shifted_load_matches(buckets.bytes, at)
+  number = number_at(buckets.bytes, at + offset * width, width)
+  number_has_bits(buckets.bytes, at + offset * width, width)
+  masked_bits(word >> (offset * width), width)
+  prove every k in 0..64 { has_bit(lane(word, width, offset), k) == has_bit(number, k) } by {
+    if k < width { shifted_bit(word, offset * width, k) }
+  }
+
+  lemmas.same_bits_are_equal(lane(word, width, offset), number)
+}
+
+spec fn first_lane(word: u64, width: Width, value: u64) -> Int {
+  require width <= max_narrow_width
+
+  first_of(
+    value,
+    lane(word, width, 0),
+    lane(word, width, 1),
+    lane(word, width, 2),
+    lane(word, width, 3),
+  )
+}
+
+spec fn in_each_lane(value: u64, width: Width) -> u64 {
+  require width <= max_narrow_width
+
+  value | (value <<% width) | (value <<% (2 * width)) | (value <<% (3 * width))
+}
+
+// Whether subtracting 1 from each lane of `differences` picks out lane `first`, or none if
+// that's 4.
+spec fn marks_lane(differences: u64, low: u64, high: u64, first: Int) -> Bool {
+  marks = (differences -% low) & ~differences & high
+  (marks == 0) == (first == 4) and ((marks -% 1) & ~marks & high).count_ones() == first
+}
+
+proof fn product_fills_lanes(value: u64, width: Width) {
+  require width <= max_narrow_width, value <= (u64(1) << width) - 1
+  claim value *% in_each_lane(1, width) == in_each_lane(value, width) by { cases width }
+}
+
+proof fn matches_become_zero(word: u64, width: Width, value: u64, offset: Int) {
+  require width <= max_narrow_width, value <= (u64(1) << width) - 1, 0 <= offset < slots_per_bucket
+  claim (lane(word ^ in_each_lane(value, width), width, offset) == 0)
+    == (lane(word, width, offset) == value)
+
+  repeated = in_each_lane(value, width)
+  lanes_xor_apart(word, repeated, width, offset)
+  prove lane(repeated, width, offset) == value by { cases width, offset }
+  xor_is_zero_when_equal(lane(word, width, offset), value)
+}
+
+proof fn lanes_xor_apart(a: u64, b: u64, width: Width, offset: Int) {
+  require width <= max_narrow_width, 0 <= offset < slots_per_bucket
+  claim lane(a ^ b, width, offset) == lane(a, width, offset) ^ lane(b, width, offset) by {
+    cases width, offset
+  }
+}
+
+proof fn xor_is_zero_when_equal(a: u64, b: u64) { claim (a ^ b == 0) == (a == b) }
+
+proof fn borrow_marks_first_zero(word: u64, width: Width) {
+  require width <= max_narrow_width
+
+  spec low = in_each_lane(1, width)
+  claim marks_lane(word, low, low <<% (width - 1), first_lane(word, width, 0)) by bits
+}
+
+proof fn narrow_search_is_right(buckets: Buckets, bucket: Int, value: u64) {
+  require buckets.width <= max_narrow_width, 0 <= bucket < buckets.count, value <= buckets.max_value
+
+  spec word = buckets.bits_from(bucket * slots_per_bucket)
+  claim marks_lane(
+    word ^ (value *% buckets.low_bits),
+    buckets.low_bits,
+    buckets.high_bits,
+    buckets.first_offset(bucket, value),
+  )
+
+  prove buckets.low_bits == in_each_lane(1, buckets.width)
+  product_fills_lanes(value, buckets.width)
+  borrow_marks_first_zero(word ^ in_each_lane(value, buckets.width), buckets.width)
+  matches_become_zero(word, buckets.width, value, 0)
+  matches_become_zero(word, buckets.width, value, 1)
+  matches_become_zero(word, buckets.width, value, 2)
+  matches_become_zero(word, buckets.width, value, 3)
+  lane_is_slot(buckets, bucket, 0)
+  lane_is_slot(buckets, bucket, 1)
+  lane_is_slot(buckets, bucket, 2)
+  lane_is_slot(buckets, bucket, 3)
+  prove buckets.first_offset(bucket, value) == first_lane(word, buckets.width, value)
+}
