@@ -27,25 +27,73 @@ pub fn Filter.new(
   false_positive_rate: F64,
   seed: u64,
 ) -> Filter<T> fails SettingsError {
+  claim if succeeds {
+    result.size() == 0 and every item: T { result.copies(item) == 0 }
+  }
+
   shape = sizing.shape_for(capacity, false_positive_rate)
   Filter { hash, capacity, stored: Table.new(shape.bucket_count, shape.width, seed) }
 }
 
 // Returns false if the item is certainly absent, and true if it's possibly present.
-pub fn Filter.may_contain(self, item: T) -> Bool { @stored.may_contain(@hash(item)) }
+pub fn Filter.may_contain(self, item: T) -> Bool {
+  claim result == (@copies(item) > 0)
+
+  @stored.may_contain(@hash(item))
+}
 
 // Stores another copy of the item, even if it has one already. If that fails, the item isn't
 // stored, and the filter is exactly as it was.
-pub fn Filter.insert(edit self, item: T) fails InsertError { @stored.insert(@hash(item)) }
+pub fn Filter.insert(edit self, item: T) fails InsertError {
+  claim if fails { identical(self, old self) } else { @has_changed_by(1, item, old self) }
+  claim (fails :too_many_copies) == ((old self).copies(item) == 8)
+  claim if (old self).has_vacancy_for(item) { succeeds }
+
+  @stored.insert(@hash(item))
+}
 
 // Removes one copy of the item, or returns false if it's certainly absent.
 //
 // Careful: remove only an item that you inserted, and no more often than you inserted it. A true
 // from `may_contain` isn't enough, since it may be about another item, which would then be lost.
-pub fn Filter.remove(edit self, item: T) -> Bool { @stored.remove(@hash(item)) }
+pub fn Filter.remove(edit self, item: T) -> Bool {
+  claim result == (old self).may_contain(item)
+  claim if result { @has_changed_by(-1, item, old self) } else { identical(self, old self) }
+
+  @stored.remove(@hash(item))
+}
 
 // How many copies are stored, of all items together.
 pub fn Filter.size(self) -> Size { @stored.size }
 
 // The memory that the fingerprints take, which is fixed when the filter is made.
 pub fn Filter.size_in_bytes(self) -> Int { @stored.size_in_bytes() }
+
+// The claims above are written in terms of these definitions.
+
+// How many copies are stored of the item, and of those that the filter confuses with it.
+pub spec fn Filter.copies(self, item: T) -> Int { @stored.copies(@hash(item)) }
+
+// Whether two items have the same fingerprint and the same two buckets.
+pub spec fn Filter.confuses(self, a: T, b: T) -> Bool {
+  claim if identical(a, b) { result }
+
+  @stored.confuses(@hash(a), @hash(b))
+}
+
+// Whether one of the item's two buckets has an empty slot.
+pub spec fn Filter.has_vacancy_for(self, item: T) -> Bool { @stored.has_vacancy_for(@hash(item)) }
+
+// Whether the filter differs from `before` by `change` copies of one item, and by nothing else that
+// a lookup can see.
+pub spec fn Filter.has_changed_by(self, change: Int, item: T, before: Filter<T>) -> Bool {
+  @size() == before.size() + change and @has_settings_of(before) and every other: T {
+    @copies(other) == before.copies(other) + if before.confuses(other, item) { change } else { 0 }
+  }
+}
+
+pub spec fn Filter.has_settings_of(self, other: Filter<T>) -> Bool {
+  identical(@hash, other.hash)
+    and @capacity == other.capacity
+    and @stored.has_shape_of(other.stored)
+}

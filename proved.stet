@@ -1,0 +1,42 @@
+// Laws about whole runs of calls. This file is only here for its proofs, and users can't import it.
+
+import ./cuckoo { Filter }
+
+// A careful caller removes only what it has stored, so it names an item by its place in its list.
+pub type Call = insert(Int) | remove_stored(Size)
+
+// Makes any calls on an empty filter, which may have any hash function, size and seed. It returns
+// the items that were inserted and haven't been removed, with one entry for each copy.
+pub fn no_stored_item_is_denied(edit filter: Filter<Int>, calls: [Call]) -> List<Int> {
+  proved require filter.size() == 0, every item: Int { filter.copies(item) == 0 }
+  claim every item in result { filter.may_contain(item) }
+  claim filter.size() == result.size
+
+  // The filter only reports an item that it confuses with one that's still stored.
+  claim every item: Int {
+    if filter.may_contain(item) {
+      any stored in result { filter.confuses(item, stored) }
+    }
+  }
+
+  var stored = List<Int>()
+  for call in calls {
+    invariant filter.has_settings_of(old filter) and filter.size() == stored.size
+    invariant every item: Int {
+      filter.copies(item) == stored.count(each_one => (old filter).confuses(item, each_one))
+    }
+
+    match call {
+      :insert(item) => {
+        filter.insert(item) catch _ { continue }
+        stored.push(item)
+      }
+      :remove_stored(at) => if at < stored.size {
+        _ = filter.remove(stored[at])
+        _ = stored.remove(at)
+      }
+    }
+  }
+
+  stored
+}
