@@ -8,6 +8,8 @@
 
 pub module
 
+must not panic
+
 import ./fingerprints { Table }
 import ./sizing
 

@@ -2,6 +2,7 @@
 
 part proofs/fingerprints
 
+import cost
 import splitmix
 import ./buckets { BucketCount, Buckets, Width, slots_per_bucket, undoing_restores }
 
@@ -45,6 +46,8 @@ pub fn Table.size_in_bytes(self) -> Int { @buckets.size_in_bytes() }
 
 pub fn Table.may_contain(self, hash: u64) -> Bool {
   claim result == (@copies(hash) > 0)
+  claim cost.steps() <= 16
+  claim never allocates
 
   Entry { bucket, fingerprint } = entry_for(@buckets, hash)
   other = other_bucket(@buckets.count, bucket, fingerprint)
@@ -57,6 +60,8 @@ pub fn Table.insert(edit self, hash: u64) fails InsertError {
   claim if fails { identical(self, old self) } else { @has_changed_by(1, hash, old self) }
   claim (fails :too_many_copies) == ((old self).copies(hash) == 2 * slots_per_bucket)
   claim if (old self).has_vacancy_for(hash) { succeeds }
+  claim terminates
+  claim never allocates
 
   Entry { bucket, fingerprint } = entry_for(@buckets, hash)
   other = other_bucket(@buckets.count, bucket, fingerprint)
@@ -81,6 +86,8 @@ pub fn Table.insert(edit self, hash: u64) fails InsertError {
 pub fn Table.remove(edit self, hash: u64) -> Bool {
   claim result == ((old self).copies(hash) > 0)
   claim if result { @has_changed_by(-1, hash, old self) } else { identical(self, old self) }
+  claim cost.steps() <= 16
+  claim never allocates
 
   Entry { bucket, fingerprint } = entry_for(@buckets, hash)
   other = other_bucket(@buckets.count, bucket, fingerprint)

@@ -31,6 +31,8 @@ pub data Shape { bucket_count: BucketCount, width: Width } where bucket_count % 
 
 // Chooses the narrowest fingerprints that meet the rate when the filter is at capacity.
 pub fn shape_for(capacity: Int, false_positive_rate: F64) -> Shape fails SettingsError {
+  claim terminates
+
   if not (0 <= capacity <= max_capacity) { fail :capacity_out_of_range }
   if not (0.0 < false_positive_rate < 1.0) { fail :rate_out_of_range }  // This refuses NaN too.
 
