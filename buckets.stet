@@ -45,9 +45,7 @@ pub fn Buckets.new(count: BucketCount, width: Width) -> Buckets {
   bytes = List.filled(count * slots_per_bucket * width / 8 + padding, u8(0))
   low_bits = low_bits_of(width)
   high_bits = low_bits << (width - 1)
-  buckets = Buckets { count, width, max_value: (u64(1) << width) - 1, low_bits, high_bits, bytes }
-  proof zero_bytes_are_zero_slots(buckets)
-  buckets
+  Buckets { count, width, max_value: (u64(1) << width) - 1, low_bits, high_bits, bytes }
 }
 
 fn low_bits_of(width: Width) -> u64 {

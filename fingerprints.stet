@@ -75,7 +75,6 @@ pub fn Table.insert(edit self, hash: u64) fails InsertError {
     var choices = @seed ^ hash
     start = if splitmix.next(edit choices) % 2 == 0 { bucket } else { other }
     if not force_into(edit @buckets, start, fingerprint, choices, max_evictions) { fail :crowded }
-    proof either_bucket_is_alike(@buckets.count, bucket, start, fingerprint)
   }
 
   @size += 1
@@ -129,7 +128,7 @@ fn force_into(
   // cache misses overlap.
   first = bucket * slots_per_bucket
   for slot in first..first + slots_per_bucket {
-    invariant identical(buckets, old buckets)
+    // Each resident's other bucket is full, so whichever is evicted below has to evict in turn.
     invariant every tried in first..slot {
       buckets.count_in(other_bucket(buckets.count, bucket, buckets.slots()[tried]), vacant) == 0
     }

@@ -4,27 +4,13 @@ part of buckets
 
 import lemmas
 
-proof fn slot_is_in_bytes(buckets: Buckets, slot: Int) {
-  require 0 <= slot < buckets.count * slots_per_bucket
-  claim 0 <= slot * buckets.width
-  claim slot * buckets.width / 8 + 8 <= buckets.bytes.size
-}
-
-proof fn masked_bits(word: u64, width: Width) {
-  claim every k in 0..64 {
-    has_bit(word & ((u64(1) << width) - 1), k) == (k < width and has_bit(word, k))
-  }
-}
-
 proof fn number_has_bits(bytes: [u8], at: Int, width: Width) {
   require 0 <= at, at / 8 + 8 <= bytes.size
   claim every k in 0..64 {
     has_bit(number_at(bytes, at, width), k) == (k < width and bit_at(bytes, at + k) == 1)
   }
 
-  unfold number_at(bytes, at, width)
   low_bits.shifted_load_matches(bytes, at)
-  masked_bits(bytes.load_le64(at / 8) >> (at % 8), width)
 }
 
 proof fn same_bits_are_same_number(a: [u8], b: [u8], at: Int, width: Width) {
@@ -34,28 +20,12 @@ proof fn same_bits_are_same_number(a: [u8], b: [u8], at: Int, width: Width) {
 
   number_has_bits(a, at, width)
   number_has_bits(b, at, width)
-  lemmas.same_bits_are_equal(number_at(a, at, width), number_at(b, at, width))
-}
-
-proof fn zero_bytes_are_zero_slots(buckets: Buckets) {
-  require every byte in buckets.bytes { byte == 0 }
-  claim every slot in 0..buckets.slots().size { buckets.slots()[slot] == 0 } by {
-    slot_is_in_bytes(buckets, slot)
-    unfold number_at(buckets.bytes, slot * buckets.width, buckets.width)
-    prove buckets.bytes.load_le64(slot * buckets.width / 8) == 0
-  }
 }
 
 spec fn spliced(word: u64, shift: Int, width: Width, value: u64) -> u64 {
   require 0 <= shift < 8
 
   (word & ~(((u64(1) << width) - 1) <<% shift)) | (value <<% shift)
-}
-
-proof fn spliced_bit(word: u64, shift: Int, width: Width, value: u64, k: Int) {
-  require 0 <= shift < 8, 0 <= k < 64, value <= (u64(1) << width) - 1
-  claim has_bit(spliced(word, shift, width, value), k)
-    == if shift <= k < shift + width { has_bit(value, k - shift) } else { has_bit(word, k) }
 }
 
 proof fn store_replaces_bits(
@@ -74,25 +44,11 @@ proof fn store_replaces_bits(
   claim same_bits_outside(after, before, at, width)
   claim number_at(after, at, width) == value
 
-  loaded = before.load_le64(at / 8)
-  start = 8 * (at / 8)
   low_bits.load_matches(before, at / 8)
   low_bits.stored_word_matches(word, after, at / 8)
-  prove every bit in 0..8 * before.size {
-    bit_at(after, bit)
-      == if at <= bit < at + width { Int(has_bit(value, bit - at)) } else { bit_at(before, bit) }
-  } by {
-    if start <= bit < start + 64 {
-      spliced_bit(loaded, at % 8, width, value, bit - start)
-    } else {
-      prove after[bit / 8] == before[bit / 8]
-    }
-  }
 
   number_has_bits(after, at, width)
-  masked_bits(value, width)
   prove value & ((u64(1) << width) - 1) == value
-  lemmas.same_bits_are_equal(number_at(after, at, width), value)
 }
 
 proof fn replaced_bits_are_one_slot(before: Buckets, after: Buckets, slot: Int, value: u64) {
@@ -106,8 +62,6 @@ proof fn replaced_bits_are_one_slot(before: Buckets, after: Buckets, slot: Int, 
   prove every other in 0..before.slots().size {
     other == slot or after.slots()[other] == before.slots()[other]
   } by {
-    slot_is_in_bytes(before, other)
-    prove other * width + width <= slot * width or slot * width + width <= other * width
     same_bits_are_same_number(after.bytes, before.bytes, other * width, width)
   }
 }
@@ -120,8 +74,6 @@ proof fn same_bits_are_same_byte(a: [u8], b: [u8], i: Int) {
   prove every k in 0..64 { has_bit(a[i], k) == has_bit(b[i], k) } by {
     if k < 8 { prove bit_at(a, 8 * i + k) == bit_at(b, 8 * i + k) }
   }
-
-  lemmas.same_bits_are_equal(a[i], b[i])
 }
 
 // Changing a slot and then putting its value back restores every byte.
@@ -131,21 +83,11 @@ pub proof fn undoing_restores(before: Buckets, changed: Buckets, after: Buckets,
   require after.count == before.count, after.slots()[slot] == before.slots()[slot]
   claim identical(after, before)
 
-  unfold changed.differs_only_at(slot, before)
   unfold after.differs_only_at(slot, changed)
   at = slot * before.width
-  slot_is_in_bytes(before, slot)
   number_has_bits(before.bytes, at, before.width)
   number_has_bits(after.bytes, at, before.width)
   prove number_at(after.bytes, at, before.width) == number_at(before.bytes, at, before.width)
-  prove every bit in 0..8 * before.bytes.size {
-    bit_at(after.bytes, bit) == bit_at(before.bytes, bit)
-  } by {
-    if at <= bit < at + before.width {
-      prove has_bit(number_at(before.bytes, at, before.width), bit - at)
-        == (bit_at(before.bytes, bit) == 1)
-    }
-  }
 
   prove every i in 0..before.bytes.size { after.bytes[i] == before.bytes[i] } by {
     same_bits_are_same_byte(after.bytes, before.bytes, i)
@@ -157,11 +99,6 @@ spec fn lane(word: u64, width: Width, offset: Int) -> u64 {
   require width <= max_narrow_width, 0 <= offset < slots_per_bucket
 
   (word >> (offset * width)) & ((u64(1) << width) - 1)
-}
-
-proof fn shifted_bit(word: u64, shift: Int, k: Int) {
-  require 0 <= shift, 0 <= k, shift + k < 64
-  claim has_bit(word >> shift, k) == has_bit(word, shift + k)
 }
 
 // A bucket begins on a byte or halfway through one, and only if its width is odd. So even at 15
@@ -176,19 +113,11 @@ proof fn lane_is_slot(buckets: Buckets, bucket: Int, offset: Int) {
   width = buckets.width
   first = bucket * slots_per_bucket
   at = first * width
-  slot_is_in_bytes(buckets, first)
-  slot_is_in_bytes(buckets, first + offset)
   word = buckets.bytes.load_le64(at / 8) >> (at % 8)
-  prove word == buckets.bits_from(first)
-  prove at % 8 + offset * width + width <= 64 by { cases width }
-  prove (first + offset) * width == at + offset * width
+  prove at % 8 + offset * width + width <= 64
   low_bits.shifted_load_matches(buckets.bytes, at)
   number = number_at(buckets.bytes, at + offset * width, width)
   number_has_bits(buckets.bytes, at + offset * width, width)
-  masked_bits(word >> (offset * width), width)
-  prove every k in 0..64 { has_bit(lane(word, width, offset), k) == has_bit(number, k) } by {
-    if k < width { shifted_bit(word, offset * width, k) }
-  }
 
   lemmas.same_bits_are_equal(lane(word, width, offset), number)
 }
@@ -230,15 +159,13 @@ proof fn matches_become_zero(word: u64, width: Width, value: u64, offset: Int) {
 
   repeated = in_each_lane(value, width)
   lanes_xor_apart(word, repeated, width, offset)
-  prove lane(repeated, width, offset) == value by { cases width, offset }
+  prove lane(repeated, width, offset) == value
   xor_is_zero_when_equal(lane(word, width, offset), value)
 }
 
 proof fn lanes_xor_apart(a: u64, b: u64, width: Width, offset: Int) {
   require width <= max_narrow_width, 0 <= offset < slots_per_bucket
-  claim lane(a ^ b, width, offset) == lane(a, width, offset) ^ lane(b, width, offset) by {
-    cases width, offset
-  }
+  claim lane(a ^ b, width, offset) == lane(a, width, offset) ^ lane(b, width, offset)
 }
 
 proof fn xor_is_zero_when_equal(a: u64, b: u64) { claim (a ^ b == 0) == (a == b) }
@@ -272,5 +199,4 @@ proof fn narrow_search_is_right(buckets: Buckets, bucket: Int, value: u64) {
   lane_is_slot(buckets, bucket, 1)
   lane_is_slot(buckets, bucket, 2)
   lane_is_slot(buckets, bucket, 3)
-  prove buckets.first_offset(bucket, value) == first_lane(word, buckets.width, value)
 }

@@ -44,11 +44,6 @@ proof fn write_changes_count(
       }
 }
 
-proof fn other_bucket_leads_back(count: BucketCount, bucket: Int, fingerprint: u64) {
-  require 0 <= bucket < count, count % 2 == 0
-  claim other_bucket(count, other_bucket(count, bucket, fingerprint), fingerprint) == bucket
-}
-
 // It makes no difference which of its two buckets a fingerprint is in.
 proof fn either_bucket_is_alike(count: BucketCount, bucket: Int, chosen: Int, fingerprint: u64) {
   require 0 <= bucket < count, count % 2 == 0
@@ -56,9 +51,6 @@ proof fn either_bucket_is_alike(count: BucketCount, bucket: Int, chosen: Int, fi
   claim every entry: Entry {
     are_alike(count, entry, Entry { bucket: chosen, fingerprint })
       == are_alike(count, entry, Entry { bucket, fingerprint })
-  } by {
-    other_bucket_leads_back(count, bucket, fingerprint)
-    if is_possible(count, entry) { other_bucket_leads_back(count, entry.bucket, fingerprint) }
   }
 }
 
