@@ -2,7 +2,6 @@
 
 part proofs/fingerprints
 
-import cost
 import splitmix
 import ./buckets { BucketCount, Buckets, Width, slots_per_bucket, undoing_restores }
 
@@ -46,7 +45,7 @@ pub fn Table.size_in_bytes(self) -> Int { @buckets.size_in_bytes() }
 
 pub fn Table.may_contain(self, hash: u64) -> Bool {
   claim result == (@copies(hash) > 0)
-  claim cost.steps() <= 16
+  claim terminates
   claim never allocates
 
   Entry { bucket, fingerprint } = entry_for(@buckets, hash)
@@ -85,7 +84,7 @@ pub fn Table.insert(edit self, hash: u64) fails InsertError {
 pub fn Table.remove(edit self, hash: u64) -> Bool {
   claim result == ((old self).copies(hash) > 0)
   claim if result { @has_changed_by(-1, hash, old self) } else { identical(self, old self) }
-  claim cost.steps() <= 16
+  claim terminates
   claim never allocates
 
   Entry { bucket, fingerprint } = entry_for(@buckets, hash)

@@ -2,8 +2,6 @@
 
 part of buckets
 
-import lemmas
-
 proof fn number_has_bits(bytes: [u8], at: Int, width: Width) {
   require 0 <= at, at / 8 + 8 <= bytes.size
   claim every k in 0..64 {
@@ -101,8 +99,8 @@ spec fn lane(word: u64, width: Width, offset: Int) -> u64 {
   (word >> (offset * width)) & ((u64(1) << width) - 1)
 }
 
-// A bucket begins on a byte or halfway through one, and only if its width is odd. So even at 15
-// bits a slot, one load has all of it.
+// A bucket begins at the start of a byte, or halfway through one if its width is odd. So at 15 bits
+// a slot, as at 16, one load has all of it.
 proof fn lane_is_slot(buckets: Buckets, bucket: Int, offset: Int) {
   require buckets.width <= max_narrow_width,
     0 <= bucket < buckets.count,
@@ -118,8 +116,12 @@ proof fn lane_is_slot(buckets: Buckets, bucket: Int, offset: Int) {
   low_bits.shifted_load_matches(buckets.bytes, at)
   number = number_at(buckets.bytes, at + offset * width, width)
   number_has_bits(buckets.bytes, at + offset * width, width)
+  same_bits_are_same_word(lane(word, width, offset), number)
+}
 
-  lemmas.same_bits_are_equal(lane(word, width, offset), number)
+proof fn same_bits_are_same_word(a: u64, b: u64) {
+  require every k in 0..64 { has_bit(a, k) == has_bit(b, k) }
+  claim a == b by bits
 }
 
 spec fn first_lane(word: u64, width: Width, value: u64) -> Int {
