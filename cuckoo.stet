@@ -29,6 +29,7 @@ pub fn Filter.new(
   false_positive_rate: F64,
   seed: u64,
 ) -> Filter<T> fails SettingsError {
+  claim if succeeds { result.capacity == capacity }
   claim if succeeds {
     result.size() == 0 and every item: T { result.copies(item) == 0 }
   }

@@ -31,6 +31,11 @@ pub data Shape { bucket_count: BucketCount, width: Width } where bucket_count % 
 
 // Chooses the narrowest fingerprints that meet the rate when the filter is at capacity.
 pub fn shape_for(capacity: Int, false_positive_rate: F64) -> Shape fails SettingsError {
+  claim (fails :capacity_out_of_range) == not (0 <= capacity <= max_capacity)
+  claim if succeeds {
+    100 * capacity <= 95 * result.bucket_count * slots_per_bucket
+  }
+
   claim terminates
 
   if not (0 <= capacity <= max_capacity) { fail :capacity_out_of_range }

@@ -11,6 +11,11 @@ test shape_for {
   max_capacity, 0.0001 => Shape { bucket_count: 4_629_522_643_284, width: 17 }
 }
 
+test "any capacity in range can have an ordinary rate" (drawn: u64) {
+  capacity = Int(drawn % (max_capacity + 1))
+  expect shape_for(capacity, each(0.5, 0.01, 0.000_01)) succeeds
+}
+
 test "a capacity that no table could have is refused" {
   capacity = each(Int.min_value(), -1, max_capacity + 1, Int.max_value())
   expect shape_for(capacity, 0.01) fails :capacity_out_of_range

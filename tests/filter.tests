@@ -95,6 +95,9 @@ test "a filter agrees with a plain list of its items" (steps: Steps, seed: u64) 
 
 test "a failure says what went wrong" {
   expect "{cuckoo.InsertError.crowded}" == "the filter is too crowded to take the item"
+  expect "{cuckoo.InsertError.too_many_copies}".contains("8 copies")
+  expect "{cuckoo.SettingsError.rate_out_of_range}".contains("more than 0 and less than 1")
+  expect "{cuckoo.SettingsError.rate_too_low}".contains("64-bit hash")
   expect numbers(-1, 0.01) fails :capacity_out_of_range
   expect "{cuckoo.SettingsError.capacity_out_of_range}"
     == "the capacity has to be from 0 to 17592186044416"
