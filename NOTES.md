@@ -11,3 +11,11 @@
 4. A lookup or a removal examines just two buckets, however full the filter is.
 5. With a good hash, the filter holds as many distinct items as I asked for, and its false positives then average no more than the rate I asked for.
 6. No setting, item or order of calls crashes my program or hangs it, given the memory for the table.
+
+## Other rules
+- A rate above about 3% gets the same 8-bit fingerprints as 3% does, since a large table can't fill with shorter ones.
+- Every table has 64 spare slots, so even a capacity of 0 makes a filter that takes some items.
+- The capacity isn't a limit: insertions go on past it for as long as they find room, and the rate rises a little.
+- Items with the same fingerprint and buckets share one allowance of 8 copies.
+- Trying a failed insertion again fails the same way, until the filter changes.
+- The same settings, seed and calls always give the same filter.
