@@ -32,7 +32,7 @@ demo/main.stet tracks network connections as they open and close. Build it with 
 ## Using it well
 - **Remove only what you inserted, and no more often than you inserted it.** Otherwise you may take another item's fingerprint, and that item is then denied. A true from `may_contain` isn't enough, and an insertion that failed doesn't count.
 - **The rate is an average,** for a good 64-bit hash and a load within capacity. Items with equal hashes always look alike, so a 32-bit hash adds `size / 2^32` to it. If an attacker chooses the items, use a keyed hash such as `siphash`. The seed only chooses evictions.
-- **The capacity is for distinct items.** An item fits at most 8 times, and its copies all compete for two buckets. A few repeats do little harm. But with a capacity of a million, the first refusal came after 1,019,000 insertions of distinct items, 907,000 when every item was inserted twice, 635,000 for three times, and 30,000 for five.
+- **The capacity is for distinct items.** An item fits at most 8 times, and its copies all compete for two buckets. So repeats crowd a filter sooner. With a capacity of a million, the first refusal came after 1,019,000 insertions of distinct items, 907,000 when every item was inserted twice, 635,000 for three times, and 30,000 for five.
 
 ## What's proved
 These hold for every hash, seed and table size. The table, which sees only hashes, is proved down to its packed bytes. The thin generic layer over it is proved for `Filter<Int>`.
