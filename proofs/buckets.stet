@@ -162,15 +162,12 @@ proof fn matches_become_zero(word: u64, width: Width, value: u64, offset: Int) {
   repeated = in_each_lane(value, width)
   lanes_xor_apart(word, repeated, width, offset)
   prove lane(repeated, width, offset) == value
-  xor_is_zero_when_equal(lane(word, width, offset), value)
 }
 
 proof fn lanes_xor_apart(a: u64, b: u64, width: Width, offset: Int) {
   require width <= max_narrow_width, 0 <= offset < slots_per_bucket
   claim lane(a ^ b, width, offset) == lane(a, width, offset) ^ lane(b, width, offset)
 }
-
-proof fn xor_is_zero_when_equal(a: u64, b: u64) { claim (a ^ b == 0) == (a == b) }
 
 proof fn borrow_marks_first_zero(word: u64, width: Width) {
   require width <= max_narrow_width
