@@ -41,13 +41,12 @@ These hold for every hash, seed and table size. The table, which sees only hashe
 - An insertion that fails, or a removal that finds nothing, leaves every byte of the filter as it was.
 - An insertion succeeds if either of the item's buckets has room, and fails with `:too_many_copies` exactly when the two hold 8 copies of its fingerprint.
 - A lookup or a removal finds an item exactly when its fingerprint is in one of its two buckets.
+- A lookup or a removal examines no other bucket. It makes at most 8 reads, and a removal at most one write (proved.stet). The proof counts the calls of `Buckets.bits_from` and `Buckets.set`. That nothing else in buckets.stet touches the private bytes isn't proved.
 - No call panics or runs forever, unless your hash function does, or there's no memory for the table.
 
 ## What's only tested
 - That distinct items fit up to the capacity, which depends on evictions finding room. It's very likely and not certain: none was refused in two million trial filters of 10 to 10,000 items, or in filters of 50 million.
 - The false-positive rate, the memory that's used, and which rates are accepted.
-
-That a lookup or a removal *reads* only those two buckets isn't a claim, but is plain from fingerprints.stet.
 
 ## Design and speed
 A bucket has four fingerprints of 8 to 57 bits, packed with no gaps. The table is at most 95% full at capacity, and isn't rounded up to a power of two. An insertion tries up to 250 evictions. Only `new` allocates.

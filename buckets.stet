@@ -32,6 +32,7 @@ pub type Buckets {
   // The lowest and the highest bit of each slot in a narrow bucket.
   low_bits: u64,
   high_bits: u64,
+  // Only `bits_from` and `set` may touch these, since proved.stet counts their calls.
   bytes: List<u8>,
 } where bytes.size == count * slots_per_bucket * width / 8 + padding
   claim @max_value == (u64(1) << @width) - 1

@@ -87,6 +87,11 @@ pub spec fn Filter.confuses(self, a: T, b: T) -> Bool {
 // Whether one of the item's two buckets has an empty slot.
 pub spec fn Filter.has_vacancy_for(self, item: T) -> Bool { @stored.has_vacancy_for(@hash(item)) }
 
+// Whether a slot of the table is in one of the item's two buckets.
+pub spec fn Filter.is_slot_for(self, item: T, slot: Int) -> Bool {
+  @stored.is_slot_for(@hash(item), slot)
+}
+
 // Whether the filter differs from `before` by `change` copies of one item, and by nothing else that
 // a lookup can see.
 pub spec fn Filter.has_changed_by(self, change: Int, item: T, before: Filter<T>) -> Bool {

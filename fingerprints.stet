@@ -246,6 +246,11 @@ pub spec fn Table.has_vacancy_for(self, hash: u64) -> Bool {
   @buckets.count_in(bucket, vacant) + @buckets.count_in(other, vacant) > 0
 }
 
+pub spec fn Table.is_slot_for(self, hash: u64, slot: Int) -> Bool {
+  Entry { bucket, fingerprint } = entry_for(@buckets, hash)
+  [bucket, other_bucket(@buckets.count, bucket, fingerprint)].has(slot / slots_per_bucket)
+}
+
 spec fn occupied_slots(buckets: Buckets) -> Int { buckets.slots().count(value => value != vacant) }
 
 spec fn is_possible(count: BucketCount, entry: Entry) -> Bool {

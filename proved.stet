@@ -1,5 +1,7 @@
-// Laws about whole runs of calls. This file is only here for its proofs, and users can't import it.
+// Laws about whole runs of calls, and about the memory that a call touches. This file is only here
+// for its proofs, and users can't import it.
 
+import ./buckets { Buckets }
 import ./cuckoo { Filter }
 
 // A careful caller removes only what it has stored, so it names an item by its place in its list.
@@ -39,4 +41,22 @@ pub fn no_stored_item_is_denied(edit filter: Filter<Int>, calls: [Call]) -> List
   }
 
   stored
+}
+
+// Every read of the table goes through `Buckets.bits_from`, and every write through `Buckets.set`.
+// Two buckets have eight slots, so the count of reads rules out a search that repeats itself.
+
+pub fn lookup_examines_two_buckets(filter: Filter<Int>, item: Int) {
+  claim before Buckets.bits_from(_, slot) { filter.is_slot_for(item, slot) }
+  claim 1 <= Buckets.bits_from.calls.size <= 8
+
+  _ = filter.may_contain(item)
+}
+
+pub fn removal_examines_two_buckets(edit filter: Filter<Int>, item: Int) {
+  claim before Buckets.bits_from(_, slot) { (old filter).is_slot_for(item, slot) }
+  claim before Buckets.set(_, slot, _) { (old filter).is_slot_for(item, slot) }
+  claim 1 <= Buckets.bits_from.calls.size <= 8 and Buckets.set.calls.size <= 1
+
+  _ = filter.remove(item)
 }
