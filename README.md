@@ -37,6 +37,7 @@ demo/main.stet tracks network connections as they open and close. Build it with 
 ## What's proved
 These hold for every hash, seed and table size. The table, which sees only hashes, is proved down to its packed bytes. The thin generic layer over it is proved for `Filter<Int>`.
 - After any run of insertions, and removals of stored items, no stored item is denied and `size()` is exact (proved.stet).
+- A filter starts empty, with the hash function, capacity and seed that you gave, and no call changes those.
 - An insertion adds one copy and a removal takes one away. Nothing changes for any other item, unless it has the same fingerprint and buckets.
 - An insertion that fails, or a removal that finds nothing, leaves every byte of the filter as it was.
 - An insertion succeeds if either of the item's buckets has room, and fails with `:too_many_copies` exactly when the two hold 8 copies of its fingerprint.
@@ -47,6 +48,7 @@ These hold for every hash, seed and table size. The table, which sees only hashe
 ## What's only tested
 - That distinct items fit up to the capacity, which depends on evictions finding room. It's very likely and not certain: none was refused in two million trial filters of 10 to 10,000 items, or in filters of 50 million.
 - The false-positive rate, the memory that's used, and which rates are accepted.
+- That every bit of the seed affects evictions, that the same seed repeats them, and that it doesn't change which items are false positives.
 
 ## Design and speed
 A bucket has four fingerprints of 8 to 57 bits, packed with no gaps. The table is at most 95% full at capacity, and isn't rounded up to a power of two. An insertion tries up to 250 evictions. Only `new` allocates.

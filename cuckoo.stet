@@ -29,7 +29,8 @@ pub fn Filter.new(
   false_positive_rate: F64,
   seed: u64,
 ) -> Filter<T> fails SettingsError {
-  claim if succeeds { result.capacity == capacity }
+  claim if succeeds { identical(result.hash, hash) }
+  claim if succeeds { result.capacity == capacity and result.stored.seed == seed }
   claim if succeeds {
     result.size() == 0 and every item: T { result.copies(item) == 0 }
   }
@@ -103,5 +104,5 @@ pub spec fn Filter.has_changed_by(self, change: Int, item: T, before: Filter<T>)
 pub spec fn Filter.has_settings_of(self, other: Filter<T>) -> Bool {
   identical(@hash, other.hash)
     and @capacity == other.capacity
-    and @stored.has_shape_of(other.stored)
+    and @stored.has_settings_of(other.stored)
 }

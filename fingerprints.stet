@@ -31,11 +31,13 @@ InsertError is Shown {
 data Entry { bucket: Int, fingerprint: u64 }
 
 // The number of buckets is even, which `other_bucket` relies on.
-pub type Table { buckets: Buckets, seed: u64, pub readonly size: Size } where buckets.count % 2 == 0
+pub type Table { buckets: Buckets, pub readonly seed: u64, pub readonly size: Size }
+  where buckets.count % 2 == 0
   claim @size == occupied_slots(@buckets)
 
 pub fn Table.new(bucket_count: BucketCount, width: Width, seed: u64) -> Table {
   require bucket_count % 2 == 0
+  claim result.seed == seed
   claim result.size == 0 and every hash: u64 { result.copies(hash) == 0 }
 
   Table { buckets: Buckets.new(bucket_count, width), seed, size: 0 }
@@ -231,13 +233,15 @@ pub spec fn Table.confuses(self, a: u64, b: u64) -> Bool {
 // Whether the table differs from `before` by `change` copies of one hash, and by nothing else that
 // a lookup can see.
 pub spec fn Table.has_changed_by(self, change: Int, hash: u64, before: Table) -> Bool {
-  @size == before.size + change and @has_shape_of(before) and every other: u64 {
+  @size == before.size + change and @has_settings_of(before) and every other: u64 {
     @copies(other) == before.copies(other) + if before.confuses(other, hash) { change } else { 0 }
   }
 }
 
-pub spec fn Table.has_shape_of(self, other: Table) -> Bool {
-  @buckets.count == other.buckets.count and @buckets.width == other.buckets.width
+pub spec fn Table.has_settings_of(self, other: Table) -> Bool {
+  @buckets.count == other.buckets.count
+    and @buckets.width == other.buckets.width
+    and @seed == other.seed
 }
 
 pub spec fn Table.has_vacancy_for(self, hash: u64) -> Bool {

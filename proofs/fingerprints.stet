@@ -60,7 +60,7 @@ proof fn same_shape_gives_same_entry(a: Buckets, b: Buckets, hash: u64) {
 }
 
 proof fn entries_give_hashes(before: Table, after: Table, change: Int, hash: u64) {
-  require after.has_shape_of(before), after.size == before.size + change
+  require after.has_settings_of(before), after.size == before.size + change
   require every entry: Entry {
     copies_of(after.buckets, entry)
       == copies_of(before.buckets, entry)

@@ -66,6 +66,34 @@ test "a million items at 1% take under 11 bits each" {
   expect numbers(1_000_000, 0.01).size_in_bytes() * 8 < 11_000_000
 }
 
+// A user can't see evictions, except in which items a crowded filter refuses.
+fn refused_when_overfilled(seed: u64) -> List<Int> {
+  var filter = numbers(2000, 0.01, seed), refused = List<Int>()
+  for n in 0..2150 {
+    filter.insert(n) catch _ { refused.push(n) }
+  }
+
+  refused
+}
+
+test "the same seed refuses the same items, and every bit of it matters" {
+  expect refused_when_overfilled(7) == refused_when_overfilled(7)
+
+  var outcomes = Set.of([refused_when_overfilled(0)])
+  for bit in 0..64 { outcomes.add(refused_when_overfilled(u64(1) << bit)) }
+  expect outcomes.size == 65
+}
+
+test "the seed changes no answer about the same items" (seed: u64) {
+  var filter = numbers(1000, 0.03, seed), other = numbers(1000, 0.03, ~seed)
+  for n in 0..1000 {
+    filter.insert(n)
+    other.insert(n)
+  }
+
+  for n in 0..3000 { expect filter.may_contain(n) == other.may_contain(n) }
+}
+
 type Step = insert_run(u8, u8) | remove(u8)
 type Steps = List<Step> where it.size <= 20
 
