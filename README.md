@@ -47,6 +47,7 @@ These hold for every hash, seed and table size. The table, which sees only hashe
 
 ## What's only tested
 - That distinct items fit up to the capacity, which depends on evictions finding room. It's very likely and not certain: none was refused in two million trial filters of 10 to 10,000 items, or in filters of 50 million.
+- That they go on fitting, and the rate holds, while a filter is kept at capacity and its items are replaced (test/churn.stet). In a longer run by hand, none of 3.6 billion replacements was refused, at capacities from 300 to a million. Still, be ready for `:crowded`.
 - The false-positive rate, the memory that's used, and which rates are accepted.
 - That every bit of the seed affects evictions, that the same seed repeats them, and that it doesn't change which items are false positives.
 
