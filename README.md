@@ -21,7 +21,7 @@ fn main() {
 
 | Call | What it does |
 |-|-|
-| `Filter<T>.new(hash, capacity, false_positive_rate, seed)` | Makes an empty filter, which never grows. It fails with a `SettingsError` unless the capacity is from 0 to 2^44, and the rate is between 0 and 1 and within reach of a 64-bit hash (over about `capacity / 2^63`). |
+| `Filter<T>.new(hash, capacity, false_positive_rate, seed)` | Makes an empty filter, which never grows. It accepts a capacity from 0 to 2^44, with any rate that's under 1 and at least `5.3e-17 + capacity * 1.1e-19`. Other settings fail with a `SettingsError`, though a positive rate under that limit is accepted if the table can meet it. |
 | `insert(item)` | Stores another copy. It fails with an `InsertError`, `:crowded` or `:too_many_copies`, and then changes nothing. |
 | `may_contain(item)` | Returns false if the item is certainly absent. |
 | `remove(item)` | Removes one copy, or returns false if the item is certainly absent. |
@@ -37,6 +37,7 @@ demo/main.stet tracks network connections as they open and close. Build it with 
 ## What's proved
 These hold for every hash, seed and table size. The table, which sees only hashes, is proved down to its packed bytes. The thin generic layer over it is proved for `Filter<Int>`.
 - After any run of insertions, and removals of stored items, no stored item is denied and `size()` is exact (proved.stet).
+- `new` accepts the settings that are given above, and refuses a capacity that's out of range or a rate that isn't between 0 and 1.
 - A filter starts empty, with the hash function, capacity and seed that you gave, and no call changes those.
 - An insertion adds one copy and a removal takes one away. Nothing changes for any other item, unless it has the same fingerprint and buckets.
 - An insertion that fails, or a removal that finds nothing, leaves every byte of the filter as it was.
@@ -48,7 +49,7 @@ These hold for every hash, seed and table size. The table, which sees only hashe
 ## What's only tested
 - That distinct items fit up to the capacity, which depends on evictions finding room. It's very likely and not certain: none was refused in two million trial filters of 10 to 10,000 items, or in filters of 50 million.
 - That they go on fitting, and the rate holds, while a filter is kept at capacity and its items are replaced (test/churn.stet). In a longer run by hand, none of 3.6 billion replacements was refused, at capacities from 300 to a million. Still, be ready for `:crowded`.
-- The false-positive rate, the memory that's used, and which rates are accepted.
+- The false-positive rate, the memory that's used, and which rates are refused as too low.
 - That every bit of the seed affects evictions, that the same seed repeats them, and that it doesn't change which items are false positives.
 
 ## Design and speed

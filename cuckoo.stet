@@ -29,6 +29,8 @@ pub fn Filter.new(
   false_positive_rate: F64,
   seed: u64,
 ) -> Filter<T> fails SettingsError {
+  claim if sizing.is_within_reach(capacity, false_positive_rate) { succeeds }
+  claim if not (0 <= capacity <= sizing.max_capacity and 0.0 < false_positive_rate < 1.0) { fails }
   claim if succeeds { identical(result.hash, hash) }
   claim if succeeds { result.capacity == capacity and result.stored.seed == seed }
   claim if succeeds {

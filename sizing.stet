@@ -1,5 +1,7 @@
 // Works out the table that a capacity and a false-positive rate call for.
 
+part proofs/sizing
+
 import ./buckets { BucketCount, Width, max_width, min_width, slots_per_bucket }
 
 // Twice this would need more than `max_buckets`, which is as many as a list can hold.
@@ -13,8 +15,9 @@ const spare_slots = 64
 
 const possible_hashes = 18_446_744_073_709_551_616.0  // 2^64
 
-// Why a filter couldn't be made. `rate_too_low` means that even a perfect 64-bit hash would give
-// more false positives than were asked for, or very nearly.
+// Why a filter couldn't be made. `rate_too_low` means that the widest fingerprints can't be relied
+// on for that rate. They give up to 5.3e-17, and items that share a whole hash add
+// `capacity / 2^63`.
 pub type SettingsError = capacity_out_of_range | rate_out_of_range | rate_too_low
 
 SettingsError is Shown {
@@ -22,7 +25,7 @@ SettingsError is Shown {
     match self {
       :capacity_out_of_range => "the capacity has to be from 0 to {max_capacity}"
       :rate_out_of_range => "the false-positive rate has to be more than 0 and less than 1"
-      :rate_too_low => "a 64-bit hash can't reach that false-positive rate at that capacity"
+      :rate_too_low => "a 64-bit hash and {max_width}-bit fingerprints can't ensure that false-positive rate at that capacity"
     }
   }
 }
@@ -32,6 +35,9 @@ pub data Shape { bucket_count: BucketCount, width: Width } where bucket_count % 
 // Chooses the narrowest fingerprints that meet the rate when the filter is at capacity.
 pub fn shape_for(capacity: Int, false_positive_rate: F64) -> Shape fails SettingsError {
   claim (fails :capacity_out_of_range) == not (0 <= capacity <= max_capacity)
+  claim (fails :rate_out_of_range)
+    == (0 <= capacity <= max_capacity and not (0.0 < false_positive_rate < 1.0))
+  claim if is_within_reach(capacity, false_positive_rate) { succeeds }
   claim if succeeds {
     100 * capacity <= 95 * result.bucket_count * slots_per_bucket
   }
@@ -43,11 +49,15 @@ pub fn shape_for(capacity: Int, false_positive_rate: F64) -> Shape fails Setting
 
   slot_count = (capacity * 100).ceil_div(load_percent) + spare_slots
   bucket_count = 2 * slot_count.ceil_div(2 * slots_per_bucket)
-  for width in min_width..=max_width {
+  for width in min_width..max_width + 1 {
+    invariant width == min_width
+      or Shape { bucket_count, width: width - 1 }.rate_when_holding(capacity) > false_positive_rate
+
     shape = Shape { bucket_count, width }
     if shape.rate_when_holding(capacity) <= false_positive_rate { return shape }
   }
 
+  proof widest_rate_is_low(Shape { bucket_count, width: max_width }, capacity)
   fail :rate_too_low
 }
 
@@ -57,4 +67,11 @@ pub fn shape_for(capacity: Int, false_positive_rate: F64) -> Shape fails Setting
 fn Shape.rate_when_holding(self, items: Int) -> F64 {
   picks = F64(@bucket_count) * F64((1 << @width) - 1)
   2.0 * F64(items) * (1.0 / picks + 1.0 / possible_hashes)
+}
+
+// The claims above are written in terms of these definitions.
+
+// The settings that README.md says are always accepted. 1.1e-19 is a little over 1 / 2^63.
+pub spec fn is_within_reach(capacity: Int, rate: F64) -> Bool {
+  0 <= capacity <= 1 << 44 and 5.3e-17 + F64(capacity) * 1.1e-19 <= rate < 1.0
 }

@@ -33,3 +33,11 @@ test "a rate that a 64-bit hash can't reach is refused" {
   expect shape_for(100, 4e-17) fails :rate_too_low
   expect shape_for(1, 1e-300) fails :rate_too_low
 }
+
+// In a small filter the fingerprints set the limit, and in a large one the hash does.
+test "the lowest rate that's promised is accepted, and isn't far from the lowest that works" {
+  capacity = each(100, 1000, 1_000_000, max_capacity)
+  lowest = 5.3e-17 + F64(capacity) * 1.1e-19
+  expect shape_for(capacity, lowest) succeeds
+  expect shape_for(capacity, 0.6 * lowest) fails :rate_too_low
+}
