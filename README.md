@@ -38,6 +38,7 @@ demo/main.stet tracks network connections as they open and close. Build it with 
 These hold for every hash, seed and table size. The table, which sees only hashes, is proved down to its packed bytes. The thin generic layer over it is proved for `Filter<Int>`.
 - After any run of insertions, and removals of stored items, no stored item is denied and `size()` is exact (proved.stet).
 - `new` accepts the settings that are given above, and refuses a capacity that's out of range or a rate that isn't between 0 and 1.
+- Its table is at most 95% full at capacity, with just 64 to 72 slots more than that needs. It has the narrowest fingerprints, from 8 bits up, for which the formula for the expected rate meets your rate, to a part in a million. Hashes, once they're mixed, are shared evenly among all its buckets and fingerprints. The step from there to a real rate is only tested.
 - A filter starts empty, with the hash function, capacity and seed that you gave, and no call changes those.
 - An insertion adds one copy and a removal takes one away. Nothing changes for any other item, unless it has the same fingerprint and buckets.
 - An insertion that fails, or a removal that finds nothing, leaves every byte of the filter as it was.

@@ -31,6 +31,10 @@ pub fn Filter.new(
 ) -> Filter<T> fails SettingsError {
   claim if sizing.is_within_reach(capacity, false_positive_rate) { succeeds }
   claim if not (0 <= capacity <= sizing.max_capacity and 0.0 < false_positive_rate < 1.0) { fails }
+  claim if succeeds {
+    sizing.suits(result.stored.shape(), capacity, false_positive_rate)
+  }
+
   claim if succeeds { identical(result.hash, hash) }
   claim if succeeds { result.capacity == capacity and result.stored.seed == seed }
   claim if succeeds {

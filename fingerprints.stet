@@ -4,6 +4,7 @@ part proofs/fingerprints
 
 import splitmix
 import ./buckets { BucketCount, Buckets, Width, slots_per_bucket, undoing_restores }
+import ./sizing { Shape }
 
 // What an empty slot holds. No fingerprint is 0.
 const vacant: u64 = 0
@@ -37,7 +38,7 @@ pub type Table { buckets: Buckets, pub readonly seed: u64, pub readonly size: Si
 
 pub fn Table.new(bucket_count: BucketCount, width: Width, seed: u64) -> Table {
   require bucket_count % 2 == 0
-  claim result.seed == seed
+  claim result.shape() == Shape { bucket_count, width } and result.seed == seed
   claim result.size == 0 and every hash: u64 { result.copies(hash) == 0 }
 
   Table { buckets: Buckets.new(bucket_count, width), seed, size: 0 }
@@ -184,6 +185,11 @@ inline fn put(edit buckets: Buckets, slot: Int, value: u64) {
 fn entry_for(buckets: Buckets, hash: u64) -> Entry {
   claim 0 <= result.bucket < buckets.count and 1 <= result.fingerprint <= buckets.max_value
 
+  // The mixed hashes are shared out evenly, among every pair of a bucket and a fingerprint.
+  spec fingerprint_count = (1 << buckets.width) - 1
+  claim result.bucket * fingerprint_count + Int(result.fingerprint) - 1
+    == splitmix.mix(hash) * (buckets.count * fingerprint_count) / (1 << 64)
+
   mixed = splitmix.mix(hash)
   count = u64(buckets.count)
   remainder = mixed *% count
@@ -239,9 +245,11 @@ pub spec fn Table.has_changed_by(self, change: Int, hash: u64, before: Table) ->
 }
 
 pub spec fn Table.has_settings_of(self, other: Table) -> Bool {
-  @buckets.count == other.buckets.count
-    and @buckets.width == other.buckets.width
-    and @seed == other.seed
+  @shape() == other.shape() and @seed == other.seed
+}
+
+pub spec fn Table.shape(self) -> Shape {
+  Shape { bucket_count: @buckets.count, width: @buckets.width }
 }
 
 pub spec fn Table.has_vacancy_for(self, hash: u64) -> Bool {

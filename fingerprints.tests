@@ -10,6 +10,17 @@ test "a fingerprint's two buckets differ, and each leads to the other" (fingerpr
   }
 }
 
+// No test can fill the largest tables, which would crowd early if second buckets were all nearby.
+test "second buckets are spread over the whole table, however large it is" {
+  count = each(1024, 1 << 33, max_buckets)
+  var eighths = Set<Int>()
+  for fingerprint in 1..256 {
+    eighths.add(other_bucket(count, 0, u64(fingerprint)) / (count / 8))
+  }
+
+  expect eighths.size == 8
+}
+
 test "a hash fits eight times, and each removal takes one copy" (hash: u64) {
   var filter = Table.new(each(2, 50), each(min_width, 16, 17, max_width), seed: 0)
   for _ in 0..8 { filter.insert(hash) }

@@ -38,10 +38,7 @@ pub fn shape_for(capacity: Int, false_positive_rate: F64) -> Shape fails Setting
   claim (fails :rate_out_of_range)
     == (0 <= capacity <= max_capacity and not (0.0 < false_positive_rate < 1.0))
   claim if is_within_reach(capacity, false_positive_rate) { succeeds }
-  claim if succeeds {
-    100 * capacity <= 95 * result.bucket_count * slots_per_bucket
-  }
-
+  claim if succeeds { suits(result, capacity, false_positive_rate) }
   claim terminates
 
   if not (0 <= capacity <= max_capacity) { fail :capacity_out_of_range }
@@ -50,11 +47,13 @@ pub fn shape_for(capacity: Int, false_positive_rate: F64) -> Shape fails Setting
   slot_count = (capacity * 100).ceil_div(load_percent) + spare_slots
   bucket_count = 2 * slot_count.ceil_div(2 * slots_per_bucket)
   for width in min_width..max_width + 1 {
-    invariant width == min_width
-      or Shape { bucket_count, width: width - 1 }.rate_when_holding(capacity) > false_positive_rate
+    invariant is_too_narrow(bucket_count, width - 1, capacity, false_positive_rate)
 
     shape = Shape { bucket_count, width }
-    if shape.rate_when_holding(capacity) <= false_positive_rate { return shape }
+    if shape.rate_when_holding(capacity) <= false_positive_rate {
+      proof first_fit_is_narrowest(shape, capacity, false_positive_rate)
+      return shape
+    }
   }
 
   proof widest_rate_is_low(Shape { bucket_count, width: max_width }, capacity)
@@ -74,4 +73,25 @@ fn Shape.rate_when_holding(self, items: Int) -> F64 {
 // The settings that README.md says are always accepted. 1.1e-19 is a little over 1 / 2^63.
 pub spec fn is_within_reach(capacity: Int, rate: F64) -> Bool {
   0 <= capacity <= 1 << 44 and 5.3e-17 + F64(capacity) * 1.1e-19 <= rate < 1.0
+}
+
+// Whether a table has the room and the fingerprints for those settings, and no more than it needs.
+pub spec fn suits(shape: Shape, capacity: Int, rate: F64) -> Bool {
+  // It's at most 95% full without its 64 spare slots, and is rounded up to a pair of buckets.
+  slots = 4 * shape.bucket_count - 64
+  95 * (slots - 8) < 100 * capacity <= 95 * slots and is_narrowest_for(shape, capacity, rate)
+}
+
+// The factors near 1 allow for rounding.
+spec fn is_narrowest_for(shape: Shape, capacity: Int, rate: F64) -> Bool {
+  Shape { bucket_count, width } = shape
+  expected_rate(capacity, bucket_count, width) <= 1.000_001 * rate
+    and (width == 8 or expected_rate(capacity, bucket_count, width - 1) > 0.999_999 * rate)
+}
+
+// Each item sits in one of its two buckets, so it's mistaken for 2 of the pairs of a bucket and a
+// nonzero fingerprint. Each pair may also get one more than its share of the 2^64 hashes.
+spec fn expected_rate(items: Int, bucket_count: BucketCount, width: Width) -> F64 {
+  2.0 * F64(items) / F64(bucket_count) / F64((1 << width) - 1)
+    + F64(items) / 9_223_372_036_854_775_808.0
 }
