@@ -3,6 +3,7 @@
 ## Open questions about the spec
 - **Is an insertion within capacity sure to succeed?** The spec lets one fail "when the table is crowded", and doesn't say when that is. We size the table so that distinct items almost always fit, and promise no more.
 - **Should a filter be saved and loaded?** A storage engine might want that, but the spec doesn't ask for it, so a filter lives only in memory.
+- **Should the rate still hold past the capacity?** The spec only promises it within capacity, so we size fingerprints for that, and a small filter can go far over its rate (see below). Sizing them for a full table would cost small filters a few more bits a slot.
 
 ## Rules that must always hold
 1. An item that I stored is never denied, as long as I remove only what I inserted, and no more often than I inserted it.
@@ -15,7 +16,8 @@
 ## Other rules
 - A rate above about 3% gets the same 8-bit fingerprints as 3% does, since a large table can't fill with shorter ones.
 - Every table has 64 spare slots, so even a capacity of 0 makes a filter that takes some items.
-- The capacity isn't a limit: insertions go on past it for as long as they find room, and the rate rises a little.
+- The capacity isn't a limit: insertions go on past it for as long as they find room. The rate then grows with the size, to at most `rate * size / capacity`, and never averages over 3.2%. A large filter has room for only about 5% more items, but the spare slots let a capacity of 10 take up to 80, at 8 times its rate.
+- A capacity of 0 gets 8-bit fingerprints whatever rate was asked for, since any item is past that capacity.
 - Items with the same fingerprint and buckets share one allowance of 8 copies.
 - Trying a failed insertion again fails the same way, until the filter changes.
 - The same settings, seed and calls always give the same filter.

@@ -31,7 +31,7 @@ demo/main.stet tracks network connections as they open and close. Build it with 
 
 ## Using it well
 - **Remove only what you inserted, and no more often than you inserted it.** Otherwise you may take another item's fingerprint, and that item is then denied. A true from `may_contain` isn't enough, and an insertion that failed doesn't count.
-- **The rate is an average,** for a good 64-bit hash and a load within capacity. Items with equal hashes always look alike, so a 32-bit hash adds `size / 2^32` to it. If an attacker chooses the items, use a keyed hash such as `siphash`. The seed only chooses evictions.
+- **The rate is an average,** for a good 64-bit hash and a load within capacity. Past the capacity it grows in step with `size()`, and a small filter can take many times its capacity, so don't wait for a refusal to tell you. Items with equal hashes always look alike, so a 32-bit hash adds `size / 2^32` to it. If an attacker chooses the items, use a keyed hash such as `siphash`. The seed only chooses evictions.
 - **The capacity is for distinct items.** An item fits at most 8 times, and its copies all compete for two buckets. So repeats crowd a filter sooner. With a capacity of a million, the first refusal came after 1,019,000 insertions of distinct items, 907,000 when every item was inserted twice, 635,000 for three times, and 30,000 for five.
 
 ## What's proved
@@ -50,7 +50,7 @@ These hold for every hash, seed and table size. The table, which sees only hashe
 ## What's only tested
 - That distinct items fit up to the capacity, which depends on evictions finding room. It's very likely and not certain: none was refused in two million trial filters of 10 to 10,000 items, or in filters of 50 million.
 - That they go on fitting, and the rate holds, while a filter is kept at capacity and its items are replaced (test/churn.stet). In a longer run by hand, none of 3.6 billion replacements was refused, at capacities from 300 to a million. Still, be ready for `:crowded`.
-- The false-positive rate, the memory that's used, and which rates are refused as too low.
+- The false-positive rate, within capacity and past it, the memory that's used, and which rates are refused as too low.
 - That every bit of the seed affects evictions, that the same seed repeats them, and that it doesn't change which items are false positives.
 
 ## Design and speed

@@ -62,6 +62,41 @@ test "at capacity, the false positives are within the rate, but not wastefully f
   expect allowed / 2.0 < F64(false_positives) < allowed + 3.0 * allowed.sqrt()
 }
 
+// Inserts 0, 1, 2 and so on, until one is refused.
+fn overfilled(capacity: Int, rate: F64) -> Filter<Int> {
+  var filter = numbers(capacity, rate)
+  loop {
+    filter.insert(filter.size()) catch _ { return filter }
+  }
+}
+
+// Whether it's within chance that the filter's false positives come at this rate or less.
+fn is_within_rate(filter: Filter<Int>, rate: F64) -> Bool {
+  var false_positives = 0
+  for n in 1..=100_000 { false_positives += Int(filter.may_contain(-n)) }
+  allowed = rate * 100_000.0
+  F64(false_positives) <= allowed + 3.0 * allowed.sqrt()
+}
+
+test "past its capacity, a filter's rate grows no faster than its size" {
+  capacity = each(1, 10, 100, 5000)
+  rate = each(0.01, 0.001)
+  filter = overfilled(capacity, rate)
+  expect filter.size() > capacity
+  expect is_within_rate(filter, rate * F64(filter.size()) / F64(capacity))
+}
+
+test "a small filter can go far past its capacity, and so far past its rate" {
+  filter = overfilled(10, 0.001)
+  expect filter.size() > 70 and not is_within_rate(filter, 0.005)
+}
+
+test "a capacity of 0 gets the narrowest fingerprints, and even those stay under 3.2%" {
+  filter = overfilled(0, each(0.5, 1e-9))
+  expect filter.size_in_bytes() == numbers(0, 0.5).size_in_bytes()
+  expect filter.size() > 50 and is_within_rate(filter, 0.032)
+}
+
 test "a million items at 1% take under 11 bits each" {
   expect numbers(1_000_000, 0.01).size_in_bytes() * 8 < 11_000_000
 }
