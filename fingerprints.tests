@@ -78,8 +78,9 @@ test "a crowded table keeps every copy, and a refusal changes no byte" (seed: u6
     if stored.is_empty() or rng.chance(0.8) {
       hash = u64(rng.below(80))
       before = filter
-      filter.insert(hash) catch _ {
+      filter.insert(hash) catch refusal {
         expect filter == before
+        expect filter.insert(hash) fails refusal
         refusals += 1
         continue
       }
