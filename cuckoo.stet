@@ -41,6 +41,8 @@ pub fn Filter.new(
     result.size() == 0 and every item: T { result.copies(item) == 0 }
   }
 
+  claim terminates
+
   shape = sizing.shape_for(capacity, false_positive_rate)
   Filter { hash, capacity, stored: Table.new(shape.bucket_count, shape.width, seed) }
 }
@@ -48,6 +50,7 @@ pub fn Filter.new(
 // Returns false if the item is certainly absent, and true if it's possibly present.
 pub fn Filter.may_contain(self, item: T) -> Bool {
   claim result == (@copies(item) > 0)
+  claim terminates
 
   @stored.may_contain(@hash(item))
 }
@@ -58,6 +61,7 @@ pub fn Filter.insert(edit self, item: T) fails InsertError {
   claim if fails { identical(self, old self) } else { @has_changed_by(1, item, old self) }
   claim (fails :too_many_copies) == ((old self).copies(item) == 8)
   claim if (old self).has_vacancy_for(item) { succeeds }
+  claim terminates
 
   @stored.insert(@hash(item))
 }
@@ -69,6 +73,7 @@ pub fn Filter.insert(edit self, item: T) fails InsertError {
 pub fn Filter.remove(edit self, item: T) -> Bool {
   claim result == (old self).may_contain(item)
   claim if result { @has_changed_by(-1, item, old self) } else { identical(self, old self) }
+  claim terminates
 
   @stored.remove(@hash(item))
 }
