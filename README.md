@@ -42,7 +42,7 @@ These hold for every hash, seed and table size. The table, which sees only hashe
 - A filter starts empty, with the hash function, capacity and seed that you gave, and no call changes those.
 - An insertion adds one copy and a removal takes one away. Nothing changes for any other item, unless it has the same fingerprint and buckets.
 - An insertion that fails, or a removal that finds nothing, leaves every byte of the filter as it was.
-- An insertion succeeds if either of the item's buckets has room, and fails with `:too_many_copies` exactly when the two hold 8 copies of its fingerprint.
+- An insertion succeeds if either of the item's buckets has room, as they do in a new filter, and fails with `:too_many_copies` exactly when the two hold 8 copies of its fingerprint.
 - A lookup or a removal finds an item exactly when its fingerprint is in one of its two buckets.
 - A lookup or a removal examines no other bucket. It makes at most 8 reads, and a removal at most one write (proved.stet). The proof counts the calls of `Buckets.bits_from` and `Buckets.set`. That nothing else in buckets.stet touches the private bytes isn't proved.
 - No call panics or runs forever, unless your hash function does, or there's no memory for the table.

@@ -38,7 +38,8 @@ pub fn Filter.new(
   claim if succeeds { identical(result.hash, hash) }
   claim if succeeds { result.capacity == capacity and result.stored.seed == seed }
   claim if succeeds {
-    result.size() == 0 and every item: T { result.copies(item) == 0 }
+    result.size() == 0
+      and every item: T { result.copies(item) == 0 and result.has_vacancy_for(item) }
   }
 
   claim terminates

@@ -40,6 +40,7 @@ pub fn Table.new(bucket_count: BucketCount, width: Width, seed: u64) -> Table {
   require bucket_count % 2 == 0
   claim result.shape() == Shape { bucket_count, width } and result.seed == seed
   claim result.size == 0 and every hash: u64 { result.copies(hash) == 0 }
+  claim every hash: u64 { result.has_vacancy_for(hash) }
 
   Table { buckets: Buckets.new(bucket_count, width), seed, size: 0 }
 }

@@ -3,6 +3,7 @@
 
 import ./buckets { Buckets }
 import ./cuckoo { Filter }
+import ./sizing { is_within_reach }
 
 // A careful caller removes only what it has stored, so it names an item by its place in its list.
 pub type Call = insert(Int) | remove_stored(Size)
@@ -41,6 +42,24 @@ pub fn no_stored_item_is_denied(edit filter: Filter<Int>, calls: [Call]) -> List
   }
 
   stored
+}
+
+// The law above would also hold of a filter that refused everything, and it starts from a filter
+// that's assumed to be empty. This one starts from `new`.
+pub fn a_new_filter_takes_any_item(
+  take hash: fn(Int) -> u64,
+  capacity: Int,
+  rate: F64,
+  seed: u64,
+  item: Int,
+) -> Bool {
+  proved require is_within_reach(capacity, rate)
+  claim succeeds and result
+
+  var filter = Filter<Int>.new(hash, capacity, rate, seed)
+  was_absent = not filter.may_contain(item)
+  filter.insert(item)
+  was_absent and filter.may_contain(item) and filter.remove(item) and not filter.may_contain(item)
 }
 
 // Every read of the table goes through `Buckets.bits_from`, and every write through `Buckets.set`.
