@@ -47,6 +47,7 @@ pub fn shape_for(capacity: Int, false_positive_rate: F64) -> Shape fails Setting
   slot_count = (capacity * 100).ceil_div(load_percent) + spare_slots
   bucket_count = 2 * slot_count.ceil_div(2 * slots_per_bucket)
   for width in min_width..max_width + 1 {
+    // The width before this one didn't meet the rate.
     invariant is_too_narrow(bucket_count, width - 1, capacity, false_positive_rate)
 
     shape = Shape { bucket_count, width }

@@ -25,8 +25,6 @@ proof fn rates_agree(shape: Shape, items: Int) {
   claim if items > 0 { 1e-20 <= expected <= 1e15 }
   claim if items > 0 { expected <= 1.000_000_1 * shape.rate_when_holding(items) }
   claim if items > 0 { expected >= 0.999_999_9 * shape.rate_when_holding(items) }
-
-  prove 255.0 <= F64((1 << shape.width) - 1) <= 1.5e17
 }
 
 proof fn first_fit_is_narrowest(shape: Shape, capacity: Int, rate: F64) {
@@ -36,6 +34,8 @@ proof fn first_fit_is_narrowest(shape: Shape, capacity: Int, rate: F64) {
   claim is_narrowest_for(shape, capacity, rate)
 
   rates_agree(shape, capacity)
+
+  // The claim also says that one bit less wouldn't do.
   if shape.width > min_width {
     rates_agree(Shape { ..shape, width: shape.width - 1 }, capacity)
   }
