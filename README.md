@@ -38,13 +38,14 @@ demo/main.stet tracks network connections as they open and close. Build it with 
 These hold for every hash, seed and table size. The table, which sees only hashes, is proved down to its packed bytes. The thin generic layer over it is proved for `Filter<Int>`.
 - After any run of insertions, and removals of stored items, no stored item is denied and `size()` is exact (proved.stet).
 - `new` accepts the settings that are given above, and refuses a capacity that's out of range or a rate that isn't between 0 and 1.
-- Its table is at most 95% full at capacity, with just 64 to 72 slots more than that needs. It has the narrowest fingerprints, from 8 bits up, for which the formula for the expected rate meets your rate, to a part in a million. Hashes, once they're mixed, are shared evenly among all its buckets and fingerprints. The step from there to a real rate is only tested.
+- The table has enough slots to be 95% full at capacity, and just 64 to 72 more.
+- Its fingerprints are the narrowest, from 8 bits up, for which the formula in sizing.stet meets your rate, to a part in a million. Mixed hashes are shared evenly among all the buckets and fingerprints, as that formula assumes. That the mixing is good, and that real false positives follow the formula, is only tested.
 - A filter starts empty, with the hash function, capacity and seed that you gave, and no call changes those.
 - An insertion adds one copy and a removal takes one away. Nothing changes for any other item, unless it has the same fingerprint and buckets.
 - An insertion that fails, or a removal that finds nothing, leaves every byte of the filter as it was.
 - An insertion succeeds if either of the item's buckets has room, as they do in a new filter, and fails with `:too_many_copies` exactly when the two hold 8 copies of its fingerprint.
 - A lookup or a removal finds an item exactly when its fingerprint is in one of its two buckets.
-- A lookup or a removal examines no other bucket. It makes at most 8 reads, and a removal at most one write (proved.stet). The proof counts the calls of `Buckets.bits_from` and `Buckets.set`. That nothing else in buckets.stet touches the private bytes isn't proved.
+- A lookup or a removal examines no other bucket. It makes at most 8 reads, and a removal at most one write (proved.stet). This is proved of the calls on a `Filter<Int>`, and it counts the calls of `Buckets.bits_from` and `Buckets.set`. That nothing else in buckets.stet touches the private bytes isn't proved.
 - No call panics or runs forever, unless your hash function does, or there's no memory for the table.
 
 ## What's only tested
@@ -52,6 +53,7 @@ These hold for every hash, seed and table size. The table, which sees only hashe
 - That they go on fitting, and the rate holds, while a filter is kept at capacity and its items are replaced (test/churn.stet). In a longer run by hand, none of 3.6 billion replacements was refused, at capacities from 300 to a million. Still, be ready for `:crowded`.
 - The false-positive rate, within capacity and past it, the memory that's used, and which rates are refused as too low.
 - That every bit of the seed affects evictions, that the same seed repeats them, and that it doesn't change which items are false positives.
+- That a refused insertion is refused the same way if you try it again.
 
 ## Design and speed
 A bucket has four fingerprints of 8 to 57 bits, packed with no gaps. The table is at most 95% full at capacity, and isn't rounded up to a power of two. An insertion tries up to 250 evictions. Only `new` allocates.
