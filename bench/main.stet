@@ -3,6 +3,8 @@
 
 import cuckoo { Filter }
 
+const rates = [0.03, 0.01, 0.001, 0.000_001]
+
 fn hash_number(number: Int) -> u64 { u64.wrap(number) }
 
 // Calls `call` on each number, and returns how many of the calls returned true.
@@ -14,6 +16,9 @@ inline fn timed_count(label: Str, from: Int, to: Int, call: fn(Int) -> Bool) -> 
   Console.print("  {label.pad_end(16)}{nanoseconds.to_fixed(1).pad_start(6)} ns  {count} true")
   count
 }
+
+// Chance moves the count of false positives by about its square root.
+fn most_false_positives(expected: F64) -> F64 { expected + 3.0 * expected.sqrt() }
 
 fn keeps_promises(capacity: Int, rate: F64) -> Bool {
   var filter = Filter<Int>.new(hash_number, capacity, rate, seed: 1)
@@ -32,15 +37,13 @@ fn keeps_promises(capacity: Int, rate: F64) -> Bool {
     timed_count("look up absent", capacity, 2 * capacity, n => filter.may_contain(n))
   removed = timed_count("remove", 0, capacity, n => filter.remove(n))
 
-  // Chance moves the count of false positives by about its square root.
-  allowed = rate * F64(capacity)
-  is_within_rate = F64(false_positives) <= allowed + 3.0 * allowed.sqrt()
+  is_within_rate = F64(false_positives) <= most_false_positives(rate * F64(capacity))
   inserted == capacity and found == capacity and removed == capacity and is_within_rate
 }
 
 // Returns the exit code.
 pub fn run(capacity: Int) -> u8 {
-  for rate in [0.03, 0.01, 0.001, 0.000_001] {
+  for rate in rates {
     if not keeps_promises(capacity, rate) {
       Log.line("the filter broke a promise at a rate of {rate}")
       return 1
