@@ -17,10 +17,11 @@ inline fn timed_count(label: Str, from: Int, to: Int, call: fn(Int) -> Bool) -> 
   count
 }
 
-// Chance moves the count of false positives by about its square root.
-fn most_false_positives(expected: F64) -> F64 { expected + 3.0 * expected.sqrt() }
+// By Bernstein's inequality, luck takes a sound filter past this less than once in e^18 rounds. The
+// constant term covers the rounds that expect only a few false positives, or a fraction of one.
+fn most_false_positives(expected: F64) -> F64 { expected + 6.0 * expected.sqrt() + 12.0 }
 
-fn keeps_promises(capacity: Int, rate: F64) -> Bool {
+fn keeps_promises(capacity: Int, rate: F64, limit_for: fn(F64) -> F64) -> Bool {
   var filter = Filter<Int>.new(hash_number, capacity, rate, seed: 1)
   bits = 8.0 * F64(filter.size_in_bytes()) / F64(capacity)
   Console.print(
@@ -37,14 +38,15 @@ fn keeps_promises(capacity: Int, rate: F64) -> Bool {
     timed_count("look up absent", capacity, 2 * capacity, n => filter.may_contain(n))
   removed = timed_count("remove", 0, capacity, n => filter.remove(n))
 
-  is_within_rate = F64(false_positives) <= most_false_positives(rate * F64(capacity))
+  is_within_rate = F64(false_positives) <= limit_for(rate * F64(capacity))
   inserted == capacity and found == capacity and removed == capacity and is_within_rate
 }
 
-// Returns the exit code.
-pub fn run(capacity: Int) -> u8 {
+// Returns the exit code. `limit_for` says how many false positives may come when so many are
+// expected.
+pub fn run(capacity: Int, limit_for: fn(F64) -> F64) -> u8 {
   for rate in rates {
-    if not keeps_promises(capacity, rate) {
+    if not keeps_promises(capacity, rate, limit_for) {
       Log.line("the filter broke a promise at a rate of {rate}")
       return 1
     }
@@ -56,7 +58,7 @@ pub fn run(capacity: Int) -> u8 {
 fn main() -> u8 {
   args = Env.args()
   if args.size == 1 and args[0].to_int() is some(capacity) and capacity >= 1 {
-    return run(capacity)
+    return run(capacity, most_false_positives)
   }
 
   Log.line("usage: bench CAPACITY")

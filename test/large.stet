@@ -2,4 +2,7 @@
 
 import ../bench/main as bench
 
-fn main() -> u8 { bench.run(2_000_000) }
+// The counts are the same on every run, so the limit can be tighter than the benchmark's own.
+fn main() -> u8 {
+  bench.run(2_000_000, expected => expected + 3.0 * expected.sqrt())
+}
