@@ -31,8 +31,8 @@ demo/main.stet tracks network connections as they open and close. Build it with 
 
 ## Using it well
 - **Remove only what you inserted, and no more often than you inserted it.** Otherwise you may take another item's fingerprint, and that item is then denied. A true from `may_contain` isn't enough, and an insertion that failed doesn't count.
-- **The rate is an average,** for a good 64-bit hash and a load within capacity. Past the capacity it grows in step with `size()`, and a small filter can take many times its capacity, so don't wait for a refusal to tell you. Items with equal hashes always look alike, so a 32-bit hash adds `size / 2^32` to it. If an attacker chooses the items, use a keyed hash such as `siphash`. The seed only chooses evictions.
-- **The capacity is for distinct items.** An item fits at most 8 times, and its copies all compete for two buckets. So repeats crowd a filter sooner. With a capacity of a million, the first refusal came after 1,019,000 insertions of distinct items, 907,000 when every item was inserted twice, 635,000 for three times, and 30,000 for five.
+- **The rate is an average,** for a good 64-bit hash and a load within capacity. Past the capacity it grows in step with `size()`, and a small filter can take many times its capacity, so don't wait for a refusal to tell you. An integer that's its own hash usually does as well, but not always: multiples of 2^30 + 1 got 3.8% where 3% was asked for. Items with equal hashes always look alike, so a 32-bit hash adds `size / 2^32` to it. If an attacker chooses the items, use a keyed hash such as `siphash`. The seed only chooses evictions.
+- **The capacity is for distinct items.** An item fits at most 8 times, and its copies all compete for two buckets. So repeats crowd a filter sooner. With a capacity of a million, the first refusal came after 1,019,000 insertions of distinct items, 907,000 when every item was inserted twice, 635,000 for three times, and 30,000 for five. At seven times it can come after a few hundred. Such a refusal is usually `:crowded`, even though the filter is nearly empty.
 
 ## What's proved
 These hold for every hash, seed and table size. The table, which sees only hashes, is proved down to its packed bytes. The thin generic layer over it is proved for `Filter<Int>`.
@@ -46,10 +46,10 @@ These hold for every hash, seed and table size. The table, which sees only hashe
 - An insertion succeeds if either of the item's buckets has room, as they do in a new filter, and fails with `:too_many_copies` exactly when the two hold 8 copies of its fingerprint.
 - A lookup or a removal finds an item exactly when its fingerprint is in one of its two buckets.
 - A lookup or a removal examines no other bucket. It makes at most 8 reads, and a removal at most one write (proved.stet). This is proved of the calls on a `Filter<Int>`, and it counts the calls of `Buckets.bits_from` and `Buckets.set`. That nothing else in buckets.stet touches the private bytes isn't proved.
-- No call panics or runs forever, unless your hash function does, or there's no memory for the table.
+- No call panics or runs forever, unless your hash function does, or there's no memory for the table. In that case `new` panics, and doesn't fail with a `SettingsError`, so limit a capacity that comes from outside.
 
 ## What's only tested
-- That distinct items fit up to the capacity, which depends on evictions finding room. It's very likely and not certain: none was refused in two million trial filters of 10 to 10,000 items, or in filters of 50 million.
+- That distinct items fit up to the capacity, which depends on evictions finding room. It's very likely and not certain: none was refused in two million trial filters of 10 to 10,000 items, or in filters of 50 million to 3 billion. Larger filters have less room to spare, so test/margin.stet checks that a million has over 1%.
 - That they go on fitting, and the rate holds, while a filter is kept at capacity and its items are replaced (test/churn.stet). In a longer run by hand, none of 3.6 billion replacements was refused, at capacities from 300 to a million. Still, be ready for `:crowded`.
 - The false-positive rate, within capacity and past it, the memory that's used, and which rates are refused as too low.
 - That every bit of the seed affects evictions, that the same seed repeats them, and that it doesn't change which items are false positives.

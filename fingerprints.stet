@@ -14,8 +14,10 @@ const max_evictions = 250
 
 type EvictionCount = Int where 0 <= it <= max_evictions
 
-// Why an insertion failed. `crowded` means that no room was found, and a larger filter would help.
-// `too_many_copies` means that both of the item's buckets hold nothing but its fingerprint.
+// Why an insertion failed. `crowded` means that no room was found for the item. Either the filter
+// is nearly full, or repeated items are competing for a few buckets, which can happen even in a
+// nearly empty one. `too_many_copies` means that both of the item's buckets hold nothing but its
+// fingerprint.
 pub type InsertError = crowded | too_many_copies
 
 InsertError is Shown {
