@@ -18,7 +18,7 @@ fn size_at_first_refusal(rate: F64) -> Int {
   }
 }
 
-type TooLittleRoom { size: Int }
+data TooLittleRoom { size: Int }
 
 fn main() {
   // These take the narrowest fingerprints, ordinary ones, and ones that are compared singly.
