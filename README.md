@@ -25,6 +25,7 @@ fn main() {
 | `insert(item)` | Stores another copy. It fails with an `InsertError`, `:crowded` or `:too_many_copies`, and then changes nothing. |
 | `may_contain(item)` | Returns false if the item is certainly absent. |
 | `remove(item)` | Removes one copy, or returns false if the item is certainly absent. |
+| `save(sample)` | Returns the filter as bytes, 52 more than `size_in_bytes()`, and leaves it unchanged. |
 | `size()`, `capacity`, `size_in_bytes()` | The copies that are stored, the capacity that you asked for, and the table's memory. |
 
 demo/main.stet tracks network connections as they open and close. Build it with `stet build demo/main.stet -o tmp/demo`.
@@ -33,6 +34,33 @@ demo/main.stet tracks network connections as they open and close. Build it with 
 - **Remove only what you inserted, and no more often than you inserted it.** Otherwise you may take another item's fingerprint, and that item is then denied. A true from `may_contain` isn't enough, and an insertion that failed doesn't count.
 - **The rate is an average,** for a good 64-bit hash and a load within capacity. Past the capacity it grows in step with `size()`, and a small filter can take many times its capacity, so don't wait for a refusal to tell you. An integer that's its own hash usually does as well, but not always: multiples of 2^30 + 1 got 3.8% where 3% was asked for. Items with equal hashes always look alike, so a 32-bit hash adds `size / 2^32` to it. If an attacker chooses the items, use a keyed hash such as `siphash`. The seed only chooses evictions.
 - **The capacity is for distinct items.** An item fits at most 8 times, and its copies all compete for two buckets. So repeats crowd a filter sooner. With a capacity of a million, the first refusal came after 1,019,000 insertions of distinct items, 907,000 when every item was inserted twice, 635,000 for three times, and 30,000 for five. At seven times it can come after a few hundred. Such a refusal is usually `:crowded`, even though the filter is nearly empty.
+
+## The saved bytes
+Every number is unsigned and little-endian. The table takes `n = buckets * width / 2` bytes.
+
+| Offset | Bytes | What it holds |
+|-|-|-|
+| 0 | 8 | The mark, `CUCKOOFP` in ASCII |
+| 8 | 4 | The format version, 1 |
+| 12 | 4 | `width`, the bits in a fingerprint: from 8 to 57, and 8 if the capacity is 0 |
+| 16 | 8 | The capacity, at most 2^44 |
+| 24 | 8 | `buckets`, which is `2 * ceil((ceil(capacity * 100 / 95) + 64) / 8)` |
+| 32 | 8 | The size, which is the number of slots that aren't 0 |
+| 40 | 8 | The seed |
+| 48 | 8 | The sample's hash |
+| 56 | `n` | The table |
+| 56 + `n` | 4 | The CRC-32 of all the bytes before it, as in gzip and PNG |
+
+Bucket `b` has slots `4b` to `4b + 3`. Slot `s` is the `width` bits from bit `s * width` of the table, lowest first, where bit `i` is bit `i % 8` of byte `i / 8`, and bit 0 is a byte's lowest. It holds a fingerprint, or 0 if it's empty.
+
+An item is possibly present if its fingerprint is in either of its buckets. Here `mix` is SplitMix64's finalizer (`splitmix.mix`), products are exact, and division rounds down.
+
+```text
+product     = mix(hash) * buckets
+first       = product / 2^64
+fingerprint = (product mod 2^64) * (2^width - 1) / 2^64 + 1
+second      = (2 * (mix(fingerprint) * (buckets / 2) / 2^64) + 1 - first) mod buckets
+```
 
 ## What's proved
 These hold for every hash, seed and table size. The table, which sees only hashes, is proved down to its packed bytes. The thin generic layer over it is proved for `Filter<Int>`.

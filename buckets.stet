@@ -32,7 +32,7 @@ pub type Buckets {
   // The lowest and the highest bit of each slot in a narrow bucket.
   low_bits: u64,
   high_bits: u64,
-  // Only `bits_from` and `set` may touch these, since proved.stet counts their calls.
+  // Only `bits_from`, `set` and `packed` may touch these, since proved.stet counts their calls.
   bytes: List<u8>,
 } where bytes.size == count * slots_per_bucket * width / 8 + padding
   claim @max_value == (u64(1) << @width) - 1
@@ -58,6 +58,13 @@ fn low_bits_of(width: Width) -> u64 {
 pub fn Buckets.slot_count(self) -> Int { @count * slots_per_bucket }
 
 pub fn Buckets.size_in_bytes(self) -> Int { @bytes.size }
+
+// All the slots as they lie in memory, without the padding. An odd count could end inside a byte.
+pub fn Buckets.packed(self) -> [u8] {
+  require @count % 2 == 0
+
+  @bytes[..@bytes.size - padding]
+}
 
 pub fn Buckets.get(self, slot: Int) -> u64 {
   require 0 <= slot < @slot_count()

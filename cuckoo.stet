@@ -11,6 +11,7 @@ pub module
 must not panic
 
 import ./fingerprints { Table }
+import ./saved
 import ./sizing
 
 pub type SettingsError = sizing.SettingsError
@@ -84,6 +85,10 @@ pub fn Filter.size(self) -> Size { @stored.size }
 
 // The memory that the fingerprints take, which is fixed when the filter is made.
 pub fn Filter.size_in_bytes(self) -> Int { @stored.size_in_bytes() }
+
+// Returns the filter as bytes, which are the same on every machine. The hash function can't be
+// saved, so the hash of `sample` stands for it. The sample can be any item, and isn't inserted.
+pub fn Filter.save(self, sample: T) -> List<u8> { saved.encode(@capacity, @stored, @hash(sample)) }
 
 // The claims above are written in terms of these definitions.
 

@@ -49,6 +49,12 @@ pub fn Table.new(bucket_count: BucketCount, width: Width, seed: u64) -> Table {
 
 pub fn Table.size_in_bytes(self) -> Int { @buckets.size_in_bytes() }
 
+pub fn Table.shape(self) -> Shape {
+  Shape { bucket_count: @buckets.count, width: @buckets.width }
+}
+
+pub fn Table.packed(self) -> [u8] { @buckets.packed() }
+
 pub fn Table.may_contain(self, hash: u64) -> Bool {
   claim result == (@copies(hash) > 0)
   claim terminates
@@ -249,10 +255,6 @@ pub spec fn Table.has_changed_by(self, change: Int, hash: u64, before: Table) ->
 
 pub spec fn Table.has_settings_of(self, other: Table) -> Bool {
   @shape() == other.shape() and @seed == other.seed
-}
-
-pub spec fn Table.shape(self) -> Shape {
-  Shape { bucket_count: @buckets.count, width: @buckets.width }
 }
 
 pub spec fn Table.has_vacancy_for(self, hash: u64) -> Bool {
