@@ -26,6 +26,7 @@ fn main() {
 | `may_contain(item)` | Returns false if the item is certainly absent. |
 | `remove(item)` | Removes one copy, or returns false if the item is certainly absent. |
 | `save(sample)` | Returns the filter as bytes, 52 more than `size_in_bytes()`, and leaves it unchanged. |
+| `Filter<T>.load(bytes, hash, sample)` | Makes a separate filter that can't be told from the saved one, or fails with a `LoadError`. |
 | `size()`, `capacity`, `size_in_bytes()` | The copies that are stored, the capacity that you asked for, and the table's memory. |
 
 demo/main.stet tracks network connections as they open and close. Build it with `stet build demo/main.stet -o tmp/demo`.

@@ -43,11 +43,29 @@ pub fn Buckets.new(count: BucketCount, width: Width) -> Buckets {
   claim result.count == count and result.width == width
   claim every value in result.slots() { value == 0 }
 
-  bytes = List.filled(count * slots_per_bucket * width / 8 + padding, u8(0))
+  Buckets.of_bytes(count, width, List.filled(packed_size(count, width) + padding, u8(0)))
+}
+
+// Makes the buckets whose `packed()` is these bytes. Any bytes of the right size will do.
+pub fn Buckets.unpack(count: BucketCount, width: Width, packed: [u8]) -> Buckets {
+  require packed.size == packed_size(count, width)
+
+  var bytes = List<u8>()
+  bytes.reserve_exact(packed.size + padding)
+  bytes.extend(packed)
+  bytes.grow_by(padding, 0)
+  Buckets.of_bytes(count, width, bytes)
+}
+
+fn Buckets.of_bytes(count: BucketCount, width: Width, take bytes: List<u8>) -> Buckets {
+  require bytes.size == packed_size(count, width) + padding
+
   low_bits = low_bits_of(width)
   high_bits = low_bits << (width - 1)
   Buckets { count, width, max_value: (u64(1) << width) - 1, low_bits, high_bits, bytes }
 }
+
+pub fn packed_size(count: BucketCount, width: Width) -> Int { count * slots_per_bucket * width / 8 }
 
 fn low_bits_of(width: Width) -> u64 {
   if width > max_narrow_width { return 0 }

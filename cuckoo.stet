@@ -16,6 +16,7 @@ import ./sizing
 
 pub type SettingsError = sizing.SettingsError
 pub type InsertError = fingerprints.InsertError
+pub type LoadError = saved.LoadError
 
 // A filter keeps a short fingerprint of each item, and never the item itself.
 pub type Filter<T> { hash: fn(T) -> u64, pub readonly capacity: Size, stored: Table }
@@ -89,6 +90,15 @@ pub fn Filter.size_in_bytes(self) -> Int { @stored.size_in_bytes() }
 // Returns the filter as bytes, which are the same on every machine. The hash function can't be
 // saved, so the hash of `sample` stands for it. The sample can be any item, and isn't inserted.
 pub fn Filter.save(self, sample: T) -> List<u8> { saved.encode(@capacity, @stored, @hash(sample)) }
+
+// Makes a filter that can't be told from the one that was saved. Give it the hash function that
+// that one had, and the sample that it was saved with. Only the sample shows a wrong function.
+//
+// Careful: any bytes are safe to load, but forged ones can make a filter that denies your items.
+pub fn Filter.load(bytes: [u8], take hash: fn(T) -> u64, sample: T) -> Filter<T> fails LoadError {
+  saved.Contents { capacity, table } = take saved.decode(bytes, hash(sample))
+  Filter { hash, capacity, stored: table }
+}
 
 // The claims above are written in terms of these definitions.
 

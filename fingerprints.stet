@@ -3,7 +3,7 @@
 part proofs/fingerprints
 
 import splitmix
-import ./buckets { BucketCount, Buckets, Width, slots_per_bucket, undoing_restores }
+import ./buckets { BucketCount, Buckets, Width, packed_size, slots_per_bucket, undoing_restores }
 import ./sizing { Shape }
 
 // What an empty slot holds. No fingerprint is 0.
@@ -45,6 +45,17 @@ pub fn Table.new(bucket_count: BucketCount, width: Width, seed: u64) -> Table {
   claim every hash: u64 { result.has_vacancy_for(hash) }
 
   Table { buckets: Buckets.new(bucket_count, width), seed, size: 0 }
+}
+
+// Makes the table whose `packed()` is these bytes. Any fingerprint may be in any bucket, so every
+// such table is a sound one, once its size has been counted.
+pub fn Table.unpack(shape: Shape, seed: u64, packed: [u8]) -> Table {
+  require packed.size == packed_size(shape.bucket_count, shape.width)
+
+  buckets = Buckets.unpack(shape.bucket_count, shape.width, packed)
+  var size = 0
+  for slot in 0..buckets.slot_count() { size += Int(buckets.get(slot) != vacant) }
+  Table { buckets, seed, size }
 }
 
 pub fn Table.size_in_bytes(self) -> Int { @buckets.size_in_bytes() }

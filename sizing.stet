@@ -44,8 +44,7 @@ pub fn shape_for(capacity: Int, false_positive_rate: F64) -> Shape fails Setting
   if not (0 <= capacity <= max_capacity) { fail :capacity_out_of_range }
   if not (0.0 < false_positive_rate < 1.0) { fail :rate_out_of_range }  // This refuses NaN too.
 
-  slot_count = (capacity * 100).ceil_div(load_percent) + spare_slots
-  bucket_count = 2 * slot_count.ceil_div(2 * slots_per_bucket)
+  bucket_count = bucket_count_for(capacity)
   for width in min_width..max_width + 1 {
     // The width before this one didn't meet the rate.
     invariant is_too_narrow(bucket_count, width - 1, capacity, false_positive_rate)
@@ -59,6 +58,21 @@ pub fn shape_for(capacity: Int, false_positive_rate: F64) -> Shape fails Setting
 
   proof widest_rate_is_low(Shape { bucket_count, width: max_width }, capacity)
   fail :rate_too_low
+}
+
+// Whether `shape_for` gives the shape for that capacity, at some rate.
+pub fn Shape.is_for(self, capacity: Int) -> Bool {
+  0 <= capacity <= max_capacity
+    and @bucket_count == bucket_count_for(capacity)
+    and (capacity > 0 or @width == min_width)
+}
+
+// Saved filters are checked against this, so a change to it needs a new version of their format.
+fn bucket_count_for(capacity: Int) -> BucketCount {
+  require 0 <= capacity <= max_capacity
+
+  slot_count = (capacity * 100).ceil_div(load_percent) + spare_slots
+  2 * slot_count.ceil_div(2 * slots_per_bucket)
 }
 
 // An upper bound on the expected false-positive rate. A hash picks a bucket and a fingerprint, and
