@@ -37,7 +37,7 @@ demo/main.stet tracks network connections as they open and close. Build it with 
 - **The capacity is for distinct items.** An item fits at most 8 times, and its copies all compete for two buckets. So repeats crowd a filter sooner. With a capacity of a million, the first refusal came after 1,019,000 insertions of distinct items, 907,000 when every item was inserted twice, 635,000 for three times, and 30,000 for five. At seven times it can come after a few hundred. Such a refusal is usually `:crowded`, even though the filter is nearly empty.
 
 ## The saved bytes
-Every number is unsigned and little-endian. The table takes `n = buckets * width / 2` bytes.
+Every later release will load these, and give the same answers from them. Every number is unsigned and little-endian. The table takes `n = buckets * width / 2` bytes.
 
 | Offset | Bytes | What it holds |
 |-|-|-|
@@ -54,7 +54,7 @@ Every number is unsigned and little-endian. The table takes `n = buckets * width
 
 Bucket `b` has slots `4b` to `4b + 3`. Slot `s` is the `width` bits from bit `s * width` of the table, lowest first, where bit `i` is bit `i % 8` of byte `i / 8`, and bit 0 is a byte's lowest. It holds a fingerprint, or 0 if it's empty.
 
-An item is possibly present if its fingerprint is in either of its buckets. Here `mix` is SplitMix64's finalizer (`splitmix.mix`), products are exact, and division rounds down.
+An item is possibly present if its fingerprint is in either of its buckets. Here products are exact, division rounds down, and `mix` is SplitMix64's: `x ^= x >> 30; x *= 0xbf58476d1ce4e5b9; x ^= x >> 27; x *= 0x94d049bb133111eb; x ^= x >> 31`, modulo 2^64.
 
 ```text
 product     = mix(hash) * buckets

@@ -1,4 +1,7 @@
 // The cuckoo table itself. It sees only the items' 64-bit hashes.
+//
+// Careful: saved filters depend on where a hash goes and on which fingerprints are evicted, so a
+// change to either has to keep the old way for them. tests/version_1.tests checks that.
 
 part proofs/fingerprints
 
