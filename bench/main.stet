@@ -1,5 +1,6 @@
-// Fills a filter to its capacity and empties it again, and prints the time that each kind of call
-// took. It exits with 1 if an item was refused or denied, or there were too many false positives.
+// Fills a filter to its capacity, saves and loads it, and empties it again, and prints the time
+// that each kind of call took. It exits with 1 if an item was refused or denied, there were too
+// many false positives, or the filter didn't load.
 
 import cuckoo { Filter }
 
@@ -15,6 +16,20 @@ inline fn timed_count(label: Str, from: Int, to: Int, call: fn(Int) -> Bool) -> 
   nanoseconds = (Clock.monotonic() - start).float_seconds() * 1e9 / F64(to - from)
   Console.print("  {label.pad_end(16)}{nanoseconds.to_fixed(1).pad_start(6)} ns  {count} true")
   count
+}
+
+// Saves and loads the filter, and returns whether the loaded one has as many items.
+fn timed_reload(filter: Filter<Int>) -> Bool {
+  start = Clock.monotonic()
+  bytes = filter.save(0)
+  saved = Clock.monotonic()
+  loaded = Filter<Int>.load(bytes, hash_number, 0) catch _ { return false }
+  for (label, time) in [("save", saved - start), ("load", Clock.monotonic() - saved)] {
+    milliseconds = time.float_seconds() * 1e3
+    Console.print("  {label.pad_end(16)}{milliseconds.to_fixed(2).pad_start(6)} ms  in all")
+  }
+
+  loaded.size() == filter.size()
 }
 
 // By Bernstein's inequality, luck takes a sound filter past this less than once in e^18 rounds. The
@@ -36,10 +51,15 @@ fn keeps_promises(capacity: Int, rate: F64, limit_for: fn(F64) -> F64) -> Bool {
   found = timed_count("look up stored", 0, capacity, n => filter.may_contain(n))
   false_positives =
     timed_count("look up absent", capacity, 2 * capacity, n => filter.may_contain(n))
+  is_reloaded = timed_reload(filter)
   removed = timed_count("remove", 0, capacity, n => filter.remove(n))
 
   is_within_rate = F64(false_positives) <= limit_for(rate * F64(capacity))
-  inserted == capacity and found == capacity and removed == capacity and is_within_rate
+  inserted == capacity
+    and found == capacity
+    and removed == capacity
+    and is_within_rate
+    and is_reloaded
 }
 
 // Returns the exit code. `limit_for` says how many false positives may come when so many are
