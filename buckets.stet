@@ -37,6 +37,8 @@ pub type Buckets {
 } where bytes.size == count * slots_per_bucket * width / 8 + padding
   claim @max_value == (u64(1) << @width) - 1
   claim @low_bits == low_bits_of(@width) and @high_bits == @low_bits <<% (@width - 1)
+  // The padding stays 0, so it needn't be saved.
+  claim is_clear_from(@bytes, @count * slots_per_bucket * @width)
 
 // Every slot starts at 0.
 pub fn Buckets.new(count: BucketCount, width: Width) -> Buckets {
@@ -48,7 +50,8 @@ pub fn Buckets.new(count: BucketCount, width: Width) -> Buckets {
 
 // Makes the buckets whose `packed()` is these bytes. Any bytes of the right size will do.
 pub fn Buckets.unpack(count: BucketCount, width: Width, packed: [u8]) -> Buckets {
-  require packed.size == packed_size(count, width)
+  require count % 2 == 0, packed.size == packed_size(count, width)
+  claim result.count == count and result.width == width and result.packed() == packed
 
   var bytes = List<u8>()
   bytes.reserve_exact(packed.size + padding)
@@ -59,6 +62,7 @@ pub fn Buckets.unpack(count: BucketCount, width: Width, packed: [u8]) -> Buckets
 
 fn Buckets.of_bytes(count: BucketCount, width: Width, take bytes: List<u8>) -> Buckets {
   require bytes.size == packed_size(count, width) + padding
+  proved require is_clear_from(bytes, count * slots_per_bucket * width)
 
   low_bits = low_bits_of(width)
   high_bits = low_bits << (width - 1)
@@ -80,6 +84,7 @@ pub fn Buckets.size_in_bytes(self) -> Int { @bytes.size }
 // All the slots as they lie in memory, without the padding. An odd count could end inside a byte.
 pub fn Buckets.packed(self) -> [u8] {
   require @count % 2 == 0
+  claim result.size == packed_size(@count, @width)
 
   @bytes[..@bytes.size - padding]
 }
@@ -243,6 +248,11 @@ pub spec fn Buckets.differs_only_at(self, slot: Int, other: Buckets) -> Bool {
 
 spec fn same_bits_outside(a: [u8], b: [u8], at: Int, width: Int) -> Bool {
   every bit in 0..8 * a.size { at <= bit < at + width or bit_at(a, bit) == bit_at(b, bit) }
+}
+
+spec fn is_clear_from(bytes: [u8], at: Int) -> Bool {
+  opaque
+  at >= 0 and every bit in at..8 * bytes.size { bit_at(bytes, bit) == 0 }
 }
 
 // The number that's stored in `width` bits, from bit `at` on.

@@ -20,6 +20,7 @@ pub type LoadError = saved.LoadError
 
 // A filter keeps a short fingerprint of each item, and never the item itself.
 pub type Filter<T> { hash: fn(T) -> u64, pub readonly capacity: Size, stored: Table }
+  claim @stored.shape().is_for(@capacity)
 
 // Makes an empty filter with room for `capacity` distinct items. While it holds no more than that,
 // expect it to report at most `false_positive_rate` of all other items as present, if `hash` is a
@@ -89,13 +90,38 @@ pub fn Filter.size_in_bytes(self) -> Int { @stored.size_in_bytes() }
 
 // Returns the filter as bytes, which are the same on every machine. The hash function can't be
 // saved, so the hash of `sample` stands for it. The sample can be any item, and isn't inserted.
-pub fn Filter.save(self, sample: T) -> List<u8> { saved.encode(@capacity, @stored, @hash(sample)) }
+pub fn Filter.save(self, sample: T) -> List<u8> {
+  claim @is_saved_as(result, sample)
+  claim result.size == @size_in_bytes() + 52
+  claim terminates
+
+  saved.encode(@capacity, @stored, @hash(sample))
+}
 
 // Makes a filter that can't be told from the one that was saved. Give it the hash function that
 // that one had, and the sample that it was saved with. Only the sample shows a wrong function.
 //
 // Careful: any bytes are safe to load, but forged ones can make a filter that denies your items.
 pub fn Filter.load(bytes: [u8], take hash: fn(T) -> u64, sample: T) -> Filter<T> fails LoadError {
+  claim if succeeds {
+    identical(result.hash, hash) and result.is_saved_as(bytes, sample)
+  }
+
+  claim every original: Filter<T>, saved_sample: T {
+    if original.is_saved_as(bytes, saved_sample) {
+      if original.hash(saved_sample) == hash(sample) {
+        succeeds
+          and result.capacity == original.capacity
+          and identical(result.stored, original.stored)
+      } else {
+        fails :different_hash
+      }
+    }
+  }
+
+  claim if not saved.is_intact(bytes) { fails saved.refusal_of_broken(bytes) }
+  claim terminates
+
   saved.Contents { capacity, table } = take saved.decode(bytes, hash(sample))
   Filter { hash, capacity, stored: table }
 }
@@ -132,4 +158,18 @@ pub spec fn Filter.has_settings_of(self, other: Filter<T>) -> Bool {
   identical(@hash, other.hash)
     and @capacity == other.capacity
     and @stored.has_settings_of(other.stored)
+}
+
+pub spec fn Filter.hash_function(self) -> fn(T) -> u64 { @hash }
+
+// Whether the bytes hold the filter and its hash of the sample, laid out as README.md says.
+pub spec fn Filter.is_saved_as(self, bytes: [u8], sample: T) -> Bool {
+  saved.is_saved_form(bytes, @capacity, @stored, @hash(sample))
+}
+
+internal proof fn Filter.saves_one_way(self, a: [u8], b: [u8], sample: T) {
+  require @is_saved_as(a, sample), @is_saved_as(b, sample)
+  claim a == b
+
+  saved.saved_form_is_unique(a, b, @capacity, @stored, @hash(sample))
 }

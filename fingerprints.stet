@@ -6,7 +6,10 @@
 part proofs/fingerprints
 
 import splitmix
-import ./buckets { BucketCount, Buckets, Width, packed_size, slots_per_bucket, undoing_restores }
+import ./buckets {
+  BucketCount, Buckets, Width, packed_size, same_packed_is_same_buckets, slots_per_bucket,
+  undoing_restores,
+}
 import ./sizing { Shape }
 
 // What an empty slot holds. No fingerprint is 0.
@@ -54,10 +57,17 @@ pub fn Table.new(bucket_count: BucketCount, width: Width, seed: u64) -> Table {
 // such table is a sound one, once its size has been counted.
 pub fn Table.unpack(shape: Shape, seed: u64, packed: [u8]) -> Table {
   require packed.size == packed_size(shape.bucket_count, shape.width)
+  claim result.shape() == shape and result.seed == seed and result.packed() == packed
 
   buckets = Buckets.unpack(shape.bucket_count, shape.width, packed)
   var size = 0
-  for slot in 0..buckets.slot_count() { size += Int(buckets.get(slot) != vacant) }
+  for slot in 0..buckets.slot_count() {
+    invariant 0 <= size <= slot
+    invariant size == buckets.slots()[..slot].count(value => value != vacant)
+
+    size += Int(buckets.get(slot) != vacant)
+  }
+
   Table { buckets, seed, size }
 }
 
@@ -67,7 +77,11 @@ pub fn Table.shape(self) -> Shape {
   Shape { bucket_count: @buckets.count, width: @buckets.width }
 }
 
-pub fn Table.packed(self) -> [u8] { @buckets.packed() }
+pub fn Table.packed(self) -> [u8] {
+  claim result.size == packed_size(@shape().bucket_count, @shape().width)
+
+  @buckets.packed()
+}
 
 pub fn Table.may_contain(self, hash: u64) -> Bool {
   claim result == (@copies(hash) > 0)

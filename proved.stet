@@ -3,6 +3,7 @@
 
 import ./buckets { Buckets }
 import ./cuckoo { Filter }
+import ./saved
 import ./sizing { is_within_reach }
 
 // A careful caller removes only what it has stored, so it names an item by its place in its list.
@@ -62,12 +63,82 @@ pub fn a_new_filter_takes_any_item(
   was_absent and filter.may_contain(item) and filter.remove(item) and not filter.may_contain(item)
 }
 
-// Every read of the table goes through `Buckets.bits_from`, and every write through `Buckets.set`.
-// Two buckets have eight slots, so the count of reads rules out a search that repeats itself.
+// Any filter at all comes back the same in every byte, so all later calls have the same results.
+pub fn loading_undoes_saving(
+  filter: Filter<Int>,
+  take hash: fn(Int) -> u64,
+  sample: Int,
+) -> Filter<Int> {
+  proved require identical(hash, filter.hash_function())
+  claim succeeds and identical(result, filter)
+  claim succeeds and every item: Int { result.may_contain(item) == (filter.copies(item) > 0) }
+
+  Filter<Int>.load(filter.save(sample), hash, sample)
+}
+
+pub fn what_loads_saves_the_same(bytes: [u8], take hash: fn(Int) -> u64, sample: Int) -> List<u8> {
+  claim if succeeds { result == bytes }
+
+  filter = Filter<Int>.load(bytes, hash, sample)
+  again = filter.save(sample)
+  proof filter.saves_one_way(again, bytes, sample)
+  again
+}
+
+// It makes no difference which hash function and sample they're loaded with.
+pub fn altered_bytes_are_refused(
+  filter: Filter<Int>,
+  sample: Int,
+  altered: [u8],
+  take hash: fn(Int) -> u64,
+  other_sample: Int,
+) {
+  spec bytes = filter.save(sample)
+  proved require is_cut_from(altered, bytes)
+    or is_cut_from(bytes, altered)
+    or differs_in_one_byte(altered, bytes)
+  claim fails and not (fails :different_hash)
+
+  proof alteration_is_not_intact(filter.save(sample), altered)
+  _ = Filter<Int>.load(altered, hash, other_sample)
+}
+
+spec fn is_cut_from(short: [u8], long: [u8]) -> Bool {
+  short.size < long.size and long[..short.size] == short
+}
+
+spec fn differs_in_one_byte(a: [u8], b: [u8]) -> Bool {
+  a.size == b.size and any at in 0..b.size { a[at] != b[at] and a == b.with_item_at(at, a[at]) }
+}
+
+proof fn alteration_is_not_intact(bytes: [u8], altered: [u8]) {
+  require saved.is_intact(bytes)
+  require is_cut_from(altered, bytes)
+    or is_cut_from(bytes, altered)
+    or differs_in_one_byte(altered, bytes)
+  claim not saved.is_intact(altered)
+
+  if altered.size < bytes.size {
+    saved.no_beginning_is_intact(altered, bytes)
+  } else if altered.size > bytes.size {
+    saved.no_beginning_is_intact(bytes, altered)
+  } else {
+    prove every at in 0..bytes.size {
+      altered[at] == bytes[at] or not saved.is_intact(bytes.with_item_at(at, altered[at]))
+    } by {
+      if altered[at] != bytes[at] { saved.changed_byte_is_not_intact(bytes, at, altered[at]) }
+    }
+  }
+}
+
+// Every read of the table goes through `Buckets.bits_from`, and every write through `Buckets.set`,
+// apart from `Buckets.packed`, which lends all of it for saving. Two buckets have eight slots, so
+// the count of reads rules out a search that repeats itself.
 
 pub fn lookup_examines_two_buckets(filter: Filter<Int>, item: Int) {
   claim before Buckets.bits_from(_, slot) { filter.is_slot_for(item, slot) }
   claim 1 <= Buckets.bits_from.calls.size <= 8
+  claim Buckets.packed never called
 
   _ = filter.may_contain(item)
 }
@@ -76,6 +147,7 @@ pub fn removal_examines_two_buckets(edit filter: Filter<Int>, item: Int) {
   claim before Buckets.bits_from(_, slot) { (old filter).is_slot_for(item, slot) }
   claim before Buckets.set(_, slot, _) { (old filter).is_slot_for(item, slot) }
   claim 1 <= Buckets.bits_from.calls.size <= 8 and Buckets.set.calls.size <= 1
+  claim Buckets.packed never called
 
   _ = filter.remove(item)
 }

@@ -39,6 +39,7 @@ pub fn shape_for(capacity: Int, false_positive_rate: F64) -> Shape fails Setting
     == (0 <= capacity <= max_capacity and not (0.0 < false_positive_rate < 1.0))
   claim if is_within_reach(capacity, false_positive_rate) { succeeds }
   claim if succeeds { suits(result, capacity, false_positive_rate) }
+  claim if succeeds { result.is_for(capacity) }
   claim terminates
 
   if not (0 <= capacity <= max_capacity) { fail :capacity_out_of_range }
@@ -62,6 +63,9 @@ pub fn shape_for(capacity: Int, false_positive_rate: F64) -> Shape fails Setting
 
 // Whether `shape_for` gives the shape for that capacity, at some rate.
 pub fn Shape.is_for(self, capacity: Int) -> Bool {
+  claim result
+    == (0 <= capacity <= 1 << 44 and has_room_for(self, capacity) and (capacity > 0 or @width == 8))
+
   0 <= capacity <= max_capacity
     and @bucket_count == bucket_count_for(capacity)
     and (capacity > 0 or @width == min_width)
@@ -92,9 +96,13 @@ pub spec fn is_within_reach(capacity: Int, rate: F64) -> Bool {
 
 // Whether a table has the room and the fingerprints for those settings, and no more than it needs.
 pub spec fn suits(shape: Shape, capacity: Int, rate: F64) -> Bool {
-  // It's at most 95% full without its 64 spare slots, and is rounded up to a pair of buckets.
+  has_room_for(shape, capacity) and is_narrowest_for(shape, capacity, rate)
+}
+
+// It's at most 95% full without its 64 spare slots, and is rounded up to a pair of buckets.
+spec fn has_room_for(shape: Shape, capacity: Int) -> Bool {
   slots = 4 * shape.bucket_count - 64
-  95 * (slots - 8) < 100 * capacity <= 95 * slots and is_narrowest_for(shape, capacity, rate)
+  95 * (slots - 8) < 100 * capacity <= 95 * slots
 }
 
 // The factors near 1 allow for rounding.

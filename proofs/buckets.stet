@@ -92,6 +92,19 @@ pub proof fn undoing_restores(before: Buckets, changed: Buckets, after: Buckets,
   }
 }
 
+pub proof fn same_packed_is_same_buckets(a: Buckets, b: Buckets) {
+  require a.count % 2 == 0, a.count == b.count, a.width == b.width, a.packed() == b.packed()
+  claim identical(a, b)
+
+  end = a.packed().size
+  prove 8 * end == a.count * slots_per_bucket * a.width
+  prove every i in end..a.bytes.size { a.bytes[i] == b.bytes[i] } by {
+    same_bits_are_same_byte(a.bytes, b.bytes, i)
+  }
+
+  prove every i in 0..end { a.bytes[i] == b.bytes[i] } by { prove a.packed()[i] == b.packed()[i] }
+}
+
 // The value of a narrow bucket's slot, given the bucket's bits.
 spec fn lane(word: u64, width: Width, offset: Int) -> u64 {
   require width <= max_narrow_width, 0 <= offset < slots_per_bucket

@@ -80,3 +80,13 @@ proof fn entries_give_hashes(before: Table, after: Table, change: Int, hash: u64
     same_shape_gives_same_entry(after.buckets, before.buckets, other)
   }
 }
+
+pub proof fn only_table_with_its_bytes(table: Table) {
+  claim every other: Table {
+    if other.has_settings_of(table) and other.packed() == table.packed() { identical(other, table) }
+  } by {
+    if other.has_settings_of(table) and other.packed() == table.packed() {
+      same_packed_is_same_buckets(other.buckets, table.buckets)
+    }
+  }
+}
