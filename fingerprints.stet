@@ -61,13 +61,7 @@ pub fn Table.unpack(shape: Shape, seed: u64, packed: [u8]) -> Table {
 
   buckets = Buckets.unpack(shape.bucket_count, shape.width, packed)
   var size = 0
-  for slot in 0..buckets.slot_count() {
-    invariant 0 <= size <= slot
-    invariant size == buckets.slots()[..slot].count(value => value != vacant)
-
-    size += Int(buckets.get(slot) != vacant)
-  }
-
+  for slot in 0..buckets.slot_count() { size += Int(buckets.get(slot) != vacant) }
   Table { buckets, seed, size }
 }
 

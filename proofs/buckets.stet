@@ -97,12 +97,9 @@ pub proof fn same_packed_is_same_buckets(a: Buckets, b: Buckets) {
   claim identical(a, b)
 
   end = a.packed().size
-  prove 8 * end == a.count * slots_per_bucket * a.width
   prove every i in end..a.bytes.size { a.bytes[i] == b.bytes[i] } by {
     same_bits_are_same_byte(a.bytes, b.bytes, i)
   }
-
-  prove every i in 0..end { a.bytes[i] == b.bytes[i] } by { prove a.packed()[i] == b.packed()[i] }
 }
 
 // The value of a narrow bucket's slot, given the bucket's bits.

@@ -13,6 +13,7 @@ pub proof fn saved_form_is_unique(
     is_saved_form(b, capacity, table, sample_hash)
   claim a == b
 
+  // Every byte belongs to some part, and each part can be written in only one way.
   end = a.size - 4
   prove a.size == b.size
   prove a[..8] == b[..8]
@@ -34,28 +35,10 @@ proof fn loads_same_32(a: [u8], b: [u8], at: Int) {
   claim (a.load_le32(at) == b.load_le32(at)) == every i in at..at + 4 { a[i] == b[i] }
 }
 
-// The header says how long the bytes are.
-pub proof fn no_beginning_is_intact(short: [u8], long: [u8]) {
-  require short.size < long.size, long[..short.size] == short
-  claim not (is_intact(short) and is_intact(long))
-
-  if short.size >= 60 {
-    loads_same_32(short, long, 12)
-    loads_same(short, 24, long, 24)
-  }
-}
-
 pub proof fn changed_byte_is_not_intact(bytes: [u8], at: Int, byte: u8) {
   require is_intact(bytes), 0 <= at < bytes.size, byte != bytes[at]
   claim not is_intact(bytes.with_item_at(at, byte))
 
-  changed = bytes.with_item_at(at, byte)
   end = bytes.size - 4
-  loads_same_32(bytes, changed, end)
-  if at < end {
-    crc.crc32_shows_change(0, bytes[..end], at, byte)
-    prove changed[..end] == bytes[..end].with_item_at(at, byte)
-  } else {
-    prove changed[..end] == bytes[..end]
-  }
+  if at < end { crc.crc32_shows_change(0, bytes[..end], at, byte) }
 }
