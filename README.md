@@ -36,7 +36,41 @@ demo/main.stet tracks network connections as they open and close. Build it with 
 - **The rate is an average,** for a good 64-bit hash and a load within capacity. Past the capacity it grows in step with `size()`, and a small filter can take many times its capacity, so don't wait for a refusal to tell you. An integer that's its own hash usually does as well, but not always: multiples of 2^30 + 1 got 3.8% where 3% was asked for. Items with equal hashes always look alike, so a 32-bit hash adds `size / 2^32` to it. If an attacker chooses the items, use a keyed hash such as `siphash`. The seed only chooses evictions.
 - **The capacity is for distinct items.** An item fits at most 8 times, and its copies all compete for two buckets. So repeats crowd a filter sooner. With a capacity of a million, the first refusal came after 1,019,000 insertions of distinct items, 907,000 when every item was inserted twice, 635,000 for three times, and 30,000 for five. At seven times it can come after a few hundred. Such a refusal is usually `:crowded`, even though the filter is nearly empty.
 
-## The saved bytes
+## Saving and loading
+The package touches no files. `save` gives you bytes, and `load` takes them back.
+
+```stet
+import io
+import local/cuckoo { Filter }
+import xxh
+
+fn hash_name(name: Str) -> u64 { xxh.xxh64(name) }
+
+fn main() {
+  var seen = Filter<Str>.new(hash_name, capacity: 1000, false_positive_rate: 0.01, seed: 7)
+  seen.insert("heron")
+  io.save("seen.filter", seen.save(sample: "probe"))
+
+  // At the next start. If this fails, build the filter again from your items.
+  loaded = Filter<Str>.load(io.read("seen.filter"), hash_name, sample: "probe")
+  Console.print("{loaded.may_contain("heron")} {loaded.may_contain("otter")}")  // true false
+}
+```
+
+A load is refused with the first of these that applies.
+
+| `LoadError` | When |
+|-|-|
+| `:not_a_saved_filter` | The bytes don't begin with the whole mark. |
+| `:unknown_version(n)` | The version is there in full, and isn't 1. |
+| `:damaged` | The bytes are cut short, go on past the end or fail the checksum, or their parts disagree with the layout below. |
+| `:different_hash` | The sample's hash isn't the saved one. |
+
+- **Load with the hash function that you saved with,** since another would deny stored items. So keep a keyed hash's key from one start to the next. The function can't be saved, so its hash of a sample item stands for it. Give the same sample both times. It needn't be in the filter, and isn't inserted.
+- **Two functions that agree on the sample can't be told apart.** Choose a sample that's like your real items, and not 0 or an empty text, on which different functions often agree.
+- **A checksum can't detect forgery.** Any bytes are safe to load, and whatever sizes they state, loading takes little more memory than their own length. But whoever can write them can make a filter that denies your items, or reports all others. If that matters, authenticate the bytes, as with an HMAC.
+
+### The saved bytes
 Every later release will load these, and give the same answers from them. Every number is unsigned and little-endian. The table takes `n = buckets * width / 2` bytes.
 
 | Offset | Bytes | What it holds |
@@ -74,8 +108,12 @@ These hold for every hash, seed and table size. The table, which sees only hashe
 - An insertion that fails, or a removal that finds nothing, leaves every byte of the filter as it was.
 - An insertion succeeds if either of the item's buckets has room, as they do in a new filter, and fails with `:too_many_copies` exactly when the two hold 8 copies of its fingerprint.
 - A lookup or a removal finds an item exactly when its fingerprint is in one of its two buckets.
-- A lookup or a removal examines no other bucket. It makes at most 8 reads, and a removal at most one write (proved.stet). This is proved of the calls on a `Filter<Int>`, and it counts the calls of `Buckets.bits_from` and `Buckets.set`. That nothing else in buckets.stet touches the private bytes isn't proved.
-- No call panics or runs forever, unless your hash function does, or there's no memory for the table. In that case `new` panics, and doesn't fail with a `SettingsError`, so limit a capacity that comes from outside.
+- A lookup or a removal examines no other bucket. It makes at most 8 reads, and a removal at most one write (proved.stet). This is proved of the calls on a `Filter<Int>`, and it counts the calls of `Buckets.bits_from` and `Buckets.set`. It never calls `Buckets.packed`, which lends the table for saving. That nothing else in buckets.stet touches the private bytes isn't proved.
+- Any filter that's saved, and loaded with the same hash function and sample, loads and is identical to the saved one (proved.stet). If the sample's hash differs, the load fails with `:different_hash`.
+- Saved bytes that were cut, added to or changed in any one byte are refused, with the first reason that applies (proved.stet).
+- Bytes that load are the saved form of a sound filter, with an exact size and the right number of buckets for its capacity. It saves to those very bytes again (proved.stet), and the rules here for insertions, lookups and removals hold for it.
+- The saved bytes have the header, length and checksum that are given above.
+- No call panics or runs forever, whatever bytes were loaded, unless your hash function does, or there's no memory for the table. In that case `new`, `save` or `load` panics, and doesn't fail with an error, so limit a capacity or a file's size that comes from outside.
 
 ## What's only tested
 - That distinct items fit up to the capacity, which depends on evictions finding room. It's very likely and not certain: none was refused in two million trial filters of 10 to 10,000 items, or in filters of 50 million to 3 billion. Larger filters have less room to spare, so test/margin.stet checks that a million has over 1%.
@@ -83,9 +121,12 @@ These hold for every hash, seed and table size. The table, which sees only hashe
 - The false-positive rate, within capacity and past it, the memory that's used, and which rates are refused as too low.
 - That every bit of the seed affects evictions, that the same seed repeats them, and that it doesn't change which items are false positives.
 - That a refused insertion is refused the same way if you try it again.
+- That the saved table, read as described above, gives the filter's answers, and that filters which version 1 saved still load and answer alike (tests/version_1.tests). Running those tests as JavaScript and Wasm, by hand, gave the same bytes.
+- That bytes with a right checksum whose parts disagree are refused as `:damaged`, and not for another reason.
+- The memory that saving and loading take, and that a second run loads ten million items from a file (test/restart.stet).
 
 ## Design and speed
-A bucket has four fingerprints of 8 to 57 bits, packed with no gaps. The table is at most 95% full at capacity, and isn't rounded up to a power of two. An insertion tries up to 250 evictions. Only `new` allocates.
+A bucket has four fingerprints of 8 to 57 bits, packed with no gaps. The table is at most 95% full at capacity, and isn't rounded up to a power of two. An insertion tries up to 250 evictions. Only `new`, `save` and `load` allocate.
 
 These are rough times for a call, on one core at a rate of 1%, with integers as their own hashes. To measure your machine, build bench/main.stet and give it a capacity.
 
@@ -93,3 +134,11 @@ These are rough times for a call, on one core at a rate of 1%, with integers as 
 |-|-|-|-|
 | 100,000 | 23 ns | 7 ns | 12 ns |
 | 50,000,000 | 180 ns | 65 ns | 95 ns |
+
+Saving and loading take time in step with the table's size. These times are from a later run of the benchmark, for a filter at capacity, and leave out the disk.
+
+| Items | Saved bytes | Save | Load | Insert them all again |
+|-|-|-|-|-|
+| 100,000 | 132 KB | 0.01 ms | 0.2 ms | 3 ms |
+| 10,000,000 | 13 MB | 6 ms | 18 ms | 1,500 ms |
+| 50,000,000 | 66 MB | 24 ms | 87 ms | 7,200 ms |
