@@ -6,7 +6,7 @@ import ./samples { first_numbers, holding, sample }
 
 fn slots_of(bytes: [u8]) -> List<u64> {
   width = Int(bytes.load_le32(12))
-  List.filled_by(4 * Int(bytes.load_le64(24)), slot => {
+  List.filled_by((bytes.size - 60) * 8 / width, slot => {
     var value: u64 = 0
     for k in 0..width {
       bit = slot * width + k
