@@ -67,7 +67,7 @@ pub fn Filter.insert(edit self, item: T) fails InsertError {
   claim if (old self).has_vacancy_for(item) { succeeds }
   claim terminates
 
-  @stored.insert(@hash(item))
+  _ = @stored.insert(@hash(item))
 }
 
 // Removes one copy of the item, or returns false if it's certainly absent.

@@ -19,6 +19,7 @@ const vacant: u64 = 0
 const max_evictions = 250
 
 type EvictionCount = Int where 0 <= it <= max_evictions
+type Offset = Int where 0 <= it < slots_per_bucket
 
 // Why an insertion failed. `crowded` means that no room was found for the item. Either the filter
 // is nearly full, or repeated items are competing for a few buckets, which can happen even in a
@@ -38,6 +39,16 @@ InsertError is Shown {
 
 // A fingerprint, and one of the two buckets that may hold it.
 data Entry { bucket: Int, fingerprint: u64 }
+
+// Enough to follow an insertion backwards, however many fingerprints it evicted.
+pub type Trail {
+  // The slot that was vacant, where the last fingerprint to move came to rest.
+  room: Size,
+  evictions: EvictionCount = 0,
+  // The last eviction was at `last_offset` in its bucket. The others were drawn from `choices`.
+  choices: u64 = 0,
+  last_offset: Offset = 0,
+}
 
 // The number of buckets is even, which `other_bucket` relies on.
 pub type Table { buckets: Buckets, pub readonly seed: u64, pub readonly size: Size }
@@ -89,7 +100,8 @@ pub fn Table.may_contain(self, hash: u64) -> Bool {
   @buckets.has(bucket, fingerprint) | @buckets.has(other, fingerprint)
 }
 
-pub fn Table.insert(edit self, hash: u64) fails InsertError {
+// Stores another copy of the hash's fingerprint, and returns what `take_back` needs to undo that.
+pub fn Table.insert(edit self, hash: u64) -> Trail fails InsertError {
   claim if fails { identical(self, old self) } else { @has_changed_by(1, hash, old self) }
   claim (fails :too_many_copies) == ((old self).copies(hash) == 2 * slots_per_bucket)
   claim if (old self).has_vacancy_for(hash) { succeeds }
@@ -98,20 +110,31 @@ pub fn Table.insert(edit self, hash: u64) fails InsertError {
 
   Entry { bucket, fingerprint } = entry_for(@buckets, hash)
   other = other_bucket(@buckets.count, bucket, fingerprint)
-  if @buckets.find_in_either(bucket, other, vacant) is some(slot) {
+  trail = if @buckets.find_in_either(bucket, other, vacant) is some(slot) {
     put(edit @buckets, slot, fingerprint)
     proof either_bucket_is_alike(@buckets.count, bucket, slot / slots_per_bucket, fingerprint)
+    Trail { room: slot }
   } else if holds_only(@buckets, bucket, fingerprint) and holds_only(@buckets, other, fingerprint) {
     fail :too_many_copies
   } else {
     // The choices come from the seed and the hash, so there's no generator for a failure to rewind.
     var choices = @seed ^ hash
     start = if splitmix.next(edit choices) % 2 == 0 { bucket } else { other }
-    if not force_into(edit @buckets, start, fingerprint, choices, max_evictions) { fail :crowded }
+    force_into(edit @buckets, start, fingerprint, choices, max_evictions) else fail :crowded
   }
 
   @size += 1
   proof entries_give_hashes(old self, self, 1, hash)
+  trail
+}
+
+// Undoes the latest insertion that still stands, given its trail. Unlike a removal, that also moves
+// back every fingerprint that it evicted.
+pub fn Table.take_back(edit self, trail: Trail) {
+  require trail.room < @buckets.slot_count(), @size > 0
+
+  _ = pull_out(edit @buckets, trail)
+  @size -= 1
 }
 
 // Removes one copy of the hash's fingerprint, and returns whether there was one.
@@ -133,21 +156,22 @@ pub fn Table.remove(edit self, hash: u64) -> Bool {
 
 // Puts a fingerprint in a full bucket, by evicting one that's there to its other bucket, which may
 // evict another in turn. If that finds no room, each call undoes its own eviction and returns
-// false.
+// none.
 fn force_into(
   edit buckets: Buckets,
   bucket: Int,
   fingerprint: u64,
   choices: u64,
   evictions_left: EvictionCount,
-) -> Bool {
+) -> Trail? {
   require buckets.count % 2 == 0, 0 <= bucket < buckets.count, fingerprint <= buckets.max_value
   proved require fingerprint != vacant, buckets.count_in(bucket, vacant) == 0
   decreases evictions_left
   claim buckets.count == old buckets.count and buckets.width == old buckets.width
-  claim if not result { identical(buckets, old buckets) }
-  claim if result { occupied_slots(buckets) == occupied_slots(old buckets) + 1 }
-  claim if result {
+  claim if result is none { identical(buckets, old buckets) }
+  claim if result is some(trail) { 1 <= trail.evictions <= evictions_left }
+  claim if result is not none { occupied_slots(buckets) == occupied_slots(old buckets) + 1 }
+  claim if result is not none {
     every entry: Entry {
       copies_of(buckets, entry)
         == copies_of(old buckets, entry)
@@ -155,7 +179,7 @@ fn force_into(
     }
   }
 
-  if evictions_left == 0 { return false }
+  if evictions_left == 0 { return none }
 
   // Trying all four before choosing at random makes the chain several times shorter, and their
   // cache misses overlap.
@@ -170,7 +194,7 @@ fn force_into(
     if buckets.find(other_bucket(buckets.count, bucket, resident), vacant) is some(room) {
       put(edit buckets, room, resident)
       put(edit buckets, slot, fingerprint)
-      return true
+      return Trail { room, evictions: 1, last_offset: slot - first }
     }
   }
 
@@ -180,10 +204,40 @@ fn force_into(
   put(edit buckets, slot, fingerprint)
   spec changed = buckets
   next = other_bucket(buckets.count, bucket, evicted)
-  if force_into(edit buckets, next, evicted, later_choices, evictions_left - 1) { return true }
+  if force_into(edit buckets, next, evicted, later_choices, evictions_left - 1) is some(rest) {
+    return Trail { ..rest, evictions: rest.evictions + 1, choices }
+  }
+
   put(edit buckets, slot, evicted)
   proof undoing_restores(old buckets, changed, buckets, slot)
-  false
+  none
+}
+
+// Undoes a trail's evictions, from the last to the first, and returns the entry that began them.
+// Each evicted fingerprint came from its other bucket, where it takes its old slot back.
+fn pull_out(edit buckets: Buckets, trail: Trail) -> Entry {
+  require buckets.count % 2 == 0, trail.room < buckets.slot_count()
+  decreases trail.evictions
+  claim buckets.count == old buckets.count and buckets.width == old buckets.width
+  claim 0 <= result.bucket < buckets.count and result.fingerprint <= buckets.max_value
+
+  if trail.evictions == 0 { return exchange(edit buckets, trail.room, vacant) }
+
+  var choices = trail.choices
+  drawn = Int(splitmix.next(edit choices) % slots_per_bucket)
+  offset = if trail.evictions == 1 { trail.last_offset } else { drawn }
+  evicted = pull_out(edit buckets, Trail { ..trail, evictions: trail.evictions - 1, choices })
+  bucket = other_bucket(buckets.count, evicted.bucket, evicted.fingerprint)
+  exchange(edit buckets, bucket * slots_per_bucket + offset, evicted.fingerprint)
+}
+
+// Writes a slot, and returns the entry that was there.
+fn exchange(edit buckets: Buckets, slot: Int, value: u64) -> Entry {
+  require 0 <= slot < buckets.slot_count(), value <= buckets.max_value
+
+  fingerprint = buckets.get(slot)
+  buckets.set(slot, value)
+  Entry { bucket: slot / slots_per_bucket, fingerprint }
 }
 
 // Writes a slot. Its claims say what that does to the fingerprints that can be found.

@@ -23,7 +23,7 @@ test "second buckets are spread over the whole table, however large it is" {
 
 test "a hash fits eight times, and each removal takes one copy" (hash: u64) {
   var filter = Table.new(each(2, 50), each(min_width, 16, 17, max_width), seed: 0)
-  for _ in 0..8 { filter.insert(hash) }
+  for _ in 0..8 { _ = filter.insert(hash) }
   expect filter.insert(hash) fails :too_many_copies
   for left in reverse 0..8 {
     expect filter.remove(hash)
@@ -35,17 +35,17 @@ test "a hash fits eight times, and each removal takes one copy" (hash: u64) {
 
 test "removing a hash keeps another that has the same fingerprint and buckets" {
   var filter = Table.new(2, min_width, seed: 0)
-  filter.insert(0)
+  _ = filter.insert(0)
   var twin: u64 = 1
   while not filter.may_contain(twin) { twin += 1 }
-  filter.insert(twin)
+  _ = filter.insert(twin)
   expect filter.remove(0) and filter.may_contain(twin)
   expect filter.remove(twin) and not filter.may_contain(0)
 }
 
 test "a full table refuses a new hash, and takes it once there's room" {
   var filter = Table.new(2, 16, seed: 0)
-  for hash in 0..8 { filter.insert(u64(hash)) }
+  for hash in 0..8 { _ = filter.insert(u64(hash)) }
   expect filter.insert(8) fails :crowded
   expect filter.remove(3)
   expect filter.insert(8) succeeds
@@ -55,7 +55,7 @@ test "a full table refuses a new hash, and takes it once there's room" {
 fn filled(bucket_count: BucketCount, width: Width, seed: u64) -> Table {
   var filter = Table.new(bucket_count, width, seed)
   loop {
-    filter.insert(u64(filter.size)) catch _ { return filter }
+    _ = filter.insert(u64(filter.size)) catch _ { return filter }
   }
 }
 
@@ -78,7 +78,7 @@ test "a crowded table keeps every copy, and a refusal changes no byte" (seed: u6
     if stored.is_empty() or rng.chance(0.8) {
       hash = u64(rng.below(80))
       before = filter
-      filter.insert(hash) catch refusal {
+      _ = filter.insert(hash) catch refusal {
         expect filter == before
         expect filter.insert(hash) fails refusal
         refusals += 1
@@ -96,4 +96,33 @@ test "a crowded table keeps every copy, and a refusal changes no byte" (seed: u6
   expect refusals > 0
   for hash in stored { expect filter.remove(hash) }
   expect filter == Table.new(filter.buckets.count, width, seed)
+}
+
+// The table is overfilled, so there are trails of every length, with refusals among them.
+test "taking back each insertion, latest first, restores every byte" (seed: u64, width: Width) {
+  var filter = Table.new(each(2, 16, 64), width, seed), history = List<(Table, Trail)>()
+  var rng = random.new(seed)
+  for _ in 0..filter.buckets.slot_count() + 10 {
+    before = filter
+    trail = filter.insert(u64(rng.below(400))) catch _ { continue }
+    history.push((before, trail))
+  }
+
+  for (before, trail) in reverse history {
+    filter.take_back(trail)
+    expect filter == before
+  }
+}
+
+test "the longest chain of evictions is taken back too" {
+  var filter = filled(100, 12, seed: 1), longest = 0
+  before = filter
+  for hash in 1000..5000 {
+    trail = filter.insert(u64(hash)) catch _ { continue }
+    filter.take_back(trail)
+    expect filter == before
+    longest = max(longest, trail.evictions)
+  }
+
+  expect longest == max_evictions
 }
