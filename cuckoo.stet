@@ -10,13 +10,22 @@ pub module
 
 must not panic
 
-import ./fingerprints { Table }
+import ./fingerprints { Table, Trail }
 import ./saved
 import ./sizing
 
 pub type SettingsError = sizing.SettingsError
 pub type InsertError = fingerprints.InsertError
 pub type LoadError = saved.LoadError
+
+// Why a list was refused: its item at `position`, counted from 0, couldn't be stored.
+pub data InsertAllError { position: Size, reason: InsertError }
+
+InsertAllError is Shown {
+  fn text(self) -> Text {
+    "the list was refused at position {@position}, counted from 0, because {@reason}"
+  }
+}
 
 // A filter keeps a short fingerprint of each item, and never the item itself.
 pub type Filter<T> { hash: fn(T) -> u64, pub readonly capacity: Size, stored: Table }
@@ -68,6 +77,21 @@ pub fn Filter.insert(edit self, item: T) fails InsertError {
   claim terminates
 
   _ = @stored.insert(@hash(item))
+}
+
+// Stores a copy of each item, in order, just as inserting them one at a time does. It fails at the
+// first that can't be stored. Then none of the list is stored, not even the items before that one,
+// and the filter is exactly as it was.
+pub fn Filter.insert_all(edit self, items: [T]) fails InsertAllError {
+  var trails = List<Trail>()
+  for position, item in items {
+    trail = @stored.insert(@hash(item)) catch reason {
+      for earlier in reverse trails { @stored.take_back(earlier) }
+      fail InsertAllError { position, reason }
+    }
+
+    trails.push(trail)
+  }
 }
 
 // Removes one copy of the item, or returns false if it's certainly absent.

@@ -129,7 +129,7 @@ test "the seed changes no answer about the same items" (seed: u64) {
   for n in 0..3000 { expect filter.may_contain(n) == other.may_contain(n) }
 }
 
-type Step = insert_run(u8, u8) | remove(u8)
+type Step = insert_run(u8, u8) | insert_list(u8, u8) | remove(u8)
 type Steps = List<Step> where it.size <= 20
 
 // Runs of numbers overlap, and soon overfill the filter.
@@ -141,6 +141,10 @@ test "a filter agrees with a plain list of its items" (steps: Steps, seed: u64) 
       :insert_run(first, count) => for n in Int(first)..Int(first) + count % 64 {
         filter.insert(n) catch _ { continue }
         model.push(n)
+      }
+      :insert_list(first, count) => {
+        items = List.filled_by(count % 64, n => Int(first) + n)
+        if filter.insert_all(items) succeeds { model.extend(items) }
       }
       :remove(pick) => if not model.is_empty() {
         expect filter.remove(model.swap_remove(Int(pick) % model.size))
