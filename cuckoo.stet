@@ -10,7 +10,7 @@ pub module
 
 must not panic
 
-import ./fingerprints { Table, Trail }
+import ./fingerprints { Table, Trail, trail_bytes }
 import ./saved
 import ./sizing
 
@@ -82,8 +82,23 @@ pub fn Filter.insert(edit self, item: T) fails InsertError {
 // Stores a copy of each item, in order, just as inserting them one at a time does. It fails at the
 // first that can't be stored. Then none of the list is stored, not even the items before that one,
 // and the filter is exactly as it was.
+//
+// The time that it takes, and the memory for undoing it, are in step with the list's length. That
+// memory is never more than `size_in_bytes()`.
 pub fn Filter.insert_all(edit self, items: [T]) fails InsertAllError {
+  // For a list this long, a copy of the table is smaller than the items' trails would be.
+  if items.size > @size_in_bytes() / trail_bytes {
+    var trial = @stored
+    for position, item in items {
+      _ = trial.insert(@hash(item)) catch reason { fail InsertAllError { position, reason } }
+    }
+
+    @stored = trial
+    return
+  }
+
   var trails = List<Trail>()
+  trails.reserve_exact(items.size)
   for position, item in items {
     trail = @stored.insert(@hash(item)) catch reason {
       for earlier in reverse trails { @stored.take_back(earlier) }

@@ -50,6 +50,9 @@ pub type Trail {
   last_offset: Offset = 0,
 }
 
+// The most memory that a trail takes in a list.
+pub const trail_bytes = 32
+
 // The number of buckets is even, which `other_bucket` relies on.
 pub type Table { buckets: Buckets, pub readonly seed: u64, pub readonly size: Size }
   where buckets.count % 2 == 0

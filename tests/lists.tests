@@ -57,6 +57,7 @@ test "a loaded filter takes a list as the saved one would have" {
   expect filter.save(sample) == given_list(items, capacity: 1000).save(sample)
 }
 
+// The first two lists are long enough to go into a copy of the table, and the others are undone.
 test "a list that's refused partway leaves no trace, and can be given again up to that item" {
   items = first_numbers(1100)
   stored = each(0, 500, 1060, 1086)
@@ -146,15 +147,15 @@ test "a list may hold records, or borrowed bytes or names" {
   expect seen.size() == 2 and seen.may_contain("otter")
 }
 
-test "a short list takes little memory in a large filter, even if it's refused" {
-  var filter = holding([], capacity: 1_000_000)
-  (taken, refused) = (first_numbers(10), List.filled(10, -1))
-  allocated = sim.bytes_allocated(() => {
-    expect filter.insert_all(taken) succeeds
-    expect filter.insert_all(refused) fails
-  })
-
-  expect allocated < 2000
+// The table takes 26 KB, so the last two lists go into a copy of it. Nine -1s refuse each list.
+test "a list takes at most 32 bytes an item, and never more than a copy of the table" {
+  var filter = holding([], capacity: 20_000)
+  items = first_numbers(each(0, 10, 800, 850, 20_000))
+  refused = items + List.filled(9, -1)
+  for_refusing = sim.bytes_allocated(() => { expect filter.insert_all(refused) fails })
+  for_taking = sim.bytes_allocated(() => { expect filter.insert_all(items) succeeds })
+  expect for_refusing < min(32 * refused.size, filter.size_in_bytes()) + 100
+  expect for_taking < min(32 * items.size, filter.size_in_bytes()) + 100
 }
 
 test "a refusal's message gives the position and the reason" {
