@@ -1,6 +1,6 @@
-// Fills a filter to its capacity, saves and loads it, and empties it again, and prints the time
-// that each kind of call took. It exits with 1 if an item was refused or denied, there were too
-// many false positives, or the filter didn't load.
+// Fills a filter to its capacity, saves and loads it, and empties it again, and then fills others
+// from lists. It prints the time that each kind of call took for an item. It exits with 1 if an
+// item was refused or denied, there were too many false positives, or the filter didn't load.
 
 import cuckoo { Filter }
 
@@ -13,9 +13,27 @@ inline fn timed_count(label: Str, from: Int, to: Int, call: fn(Int) -> Bool) -> 
   start = Clock.monotonic()
   var count = 0
   for n in from..to { count += Int(call(n)) }
-  nanoseconds = (Clock.monotonic() - start).float_seconds() * 1e9 / F64(to - from)
-  Console.print("  {label.pad_end(16)}{nanoseconds.to_fixed(1).pad_start(6)} ns  {count} true")
+  print_time(label, Clock.monotonic() - start, to - from, "{count} true")
   count
+}
+
+fn print_time(label: Str, time: Duration, items: Int, outcome: Str) {
+  nanoseconds = time.float_seconds() * 1e9 / F64(items)
+  Console.print("  {label.pad_end(16)}{nanoseconds.to_fixed(1).pad_start(6)} ns  {outcome}")
+}
+
+// Gives a new filter the items in lists of that length, and returns whether it took them all.
+fn timed_lists(label: Str, items: [Int], length: Int, rate: F64) -> Bool {
+  require length >= 1
+
+  var filter = Filter<Int>.new(hash_number, items.size, rate, seed: 1)
+  start = Clock.monotonic()
+  for list in items.chunks(length) {
+    filter.insert_all(list) catch _ { return false }
+  }
+
+  print_time(label, Clock.monotonic() - start, items.size, "{filter.size()} stored")
+  filter.size() == items.size
 }
 
 // Saves and loads the filter, and returns whether the loaded one has as many items.
@@ -54,12 +72,18 @@ fn keeps_promises(capacity: Int, rate: F64, limit_for: fn(F64) -> F64) -> Bool {
   is_reloaded = timed_reload(filter)
   removed = timed_count("remove", 0, capacity, n => filter.remove(n))
 
+  items = List.filled_by(capacity, n => n)
+  takes_short_lists = timed_lists("lists of ten", items, 10, rate)
+  takes_one_list = timed_lists("one list", items, capacity, rate)
+
   is_within_rate = F64(false_positives) <= limit_for(rate * F64(capacity))
   inserted == capacity
     and found == capacity
     and removed == capacity
     and is_within_rate
     and is_reloaded
+    and takes_short_lists
+    and takes_one_list
 }
 
 // Returns the exit code. `limit_for` says how many false positives may come when so many are
