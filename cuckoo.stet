@@ -86,6 +86,9 @@ pub fn Filter.insert(edit self, item: T) fails InsertError {
 // The time that it takes, and the memory for undoing it, are in step with the list's length. That
 // memory is never more than `size_in_bytes()`.
 pub fn Filter.insert_all(edit self, items: [T]) fails InsertAllError {
+  claim if fails { identical(self, old self) }
+  claim terminates
+
   // For a list this long, a copy of the table is smaller than the items' trails would be.
   if items.size > @size_in_bytes() / trail_bytes {
     var trial = @stored
@@ -99,13 +102,24 @@ pub fn Filter.insert_all(edit self, items: [T]) fails InsertAllError {
 
   var trails = List<Trail>()
   trails.reserve_exact(items.size)
+  spec var tables: List<Table> = [@stored]
   for position, item in items {
+    invariant trails.size == position and tables.size == position + 1
+    invariant identical(tables[0], old @stored) and identical(tables[position], @stored)
+    invariant every at in 0..position { tables[at + 1].came_from(tables[at], trails[at]) }
+
     trail = @stored.insert(@hash(item)) catch reason {
-      for earlier in reverse trails { @stored.take_back(earlier) }
+      for at, earlier in reverse trails {
+        invariant identical(@stored, tables[at])
+
+        @stored.take_back(earlier)
+      }
+
       fail InsertAllError { position, reason }
     }
 
     trails.push(trail)
+    spec tables = tables + [@stored]
   }
 }
 

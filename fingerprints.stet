@@ -7,8 +7,8 @@ part proofs/fingerprints
 
 import splitmix
 import ./buckets {
-  BucketCount, Buckets, Width, packed_size, same_packed_is_same_buckets, slots_per_bucket,
-  undoing_restores,
+  BucketCount, Buckets, Width, packed_size, same_packed_is_same_buckets, same_slots_is_same_buckets,
+  slots_per_bucket, undoing_restores,
 }
 import ./sizing { Shape }
 
@@ -108,6 +108,7 @@ pub fn Table.insert(edit self, hash: u64) -> Trail fails InsertError {
   claim if fails { identical(self, old self) } else { @has_changed_by(1, hash, old self) }
   claim (fails :too_many_copies) == ((old self).copies(hash) == 2 * slots_per_bucket)
   claim if (old self).has_vacancy_for(hash) { succeeds }
+  claim if succeeds { @came_from(old self, result) }
   claim terminates
   claim never allocates
 
@@ -135,6 +136,14 @@ pub fn Table.insert(edit self, hash: u64) -> Trail fails InsertError {
 // back every fingerprint that it evicted.
 pub fn Table.take_back(edit self, trail: Trail) {
   require trail.room < @buckets.slot_count(), @size > 0
+  proved require any before: Table { @came_from(before, trail) }
+  claim every before: Table {
+    if (old self).came_from(before, trail) { identical(self, before) }
+  } by {
+    if (old self).came_from(before, trail) { same_slots_is_same_buckets(@buckets, before.buckets) }
+  }
+
+  claim terminates
 
   _ = pull_out(edit @buckets, trail)
   @size -= 1
@@ -173,6 +182,15 @@ fn force_into(
   claim buckets.count == old buckets.count and buckets.width == old buckets.width
   claim if result is none { identical(buckets, old buckets) }
   claim if result is some(trail) { 1 <= trail.evictions <= evictions_left }
+  claim if result is some(trail) {
+    trail.room < buckets.slot_count() and trail.choices == choices
+  }
+
+  claim if result is some(trail) {
+    rewound(buckets.count, buckets.slots(), trail)
+      == Rewound { slots: (old buckets).slots(), entry: Entry { bucket, fingerprint } }
+  }
+
   claim if result is not none { occupied_slots(buckets) == occupied_slots(old buckets) + 1 }
   claim if result is not none {
     every entry: Entry {
@@ -197,7 +215,7 @@ fn force_into(
     if buckets.find(other_bucket(buckets.count, bucket, resident), vacant) is some(room) {
       put(edit buckets, room, resident)
       put(edit buckets, slot, fingerprint)
-      return Trail { room, evictions: 1, last_offset: slot - first }
+      return Trail { room, evictions: 1, choices, last_offset: slot - first }
     }
   }
 
@@ -223,6 +241,8 @@ fn pull_out(edit buckets: Buckets, trail: Trail) -> Entry {
   decreases trail.evictions
   claim buckets.count == old buckets.count and buckets.width == old buckets.width
   claim 0 <= result.bucket < buckets.count and result.fingerprint <= buckets.max_value
+  claim rewound(buckets.count, (old buckets).slots(), trail)
+    == Rewound { slots: buckets.slots(), entry: result }
 
   if trail.evictions == 0 { return exchange(edit buckets, trail.room, vacant) }
 
@@ -330,6 +350,14 @@ pub spec fn Table.has_changed_by(self, change: Int, hash: u64, before: Table) ->
   @size == before.size + change and @has_settings_of(before) and every other: u64 {
     @copies(other) == before.copies(other) + if before.confuses(other, hash) { change } else { 0 }
   }
+}
+
+// Whether following the trail backwards leads from this table to `before`.
+pub spec fn Table.came_from(self, before: Table, trail: Trail) -> Bool {
+  @has_settings_of(before)
+    and @size == before.size + 1
+    and trail.room < @buckets.slot_count()
+    and rewound(@buckets.count, @buckets.slots(), trail).slots == before.buckets.slots()
 }
 
 pub spec fn Table.has_settings_of(self, other: Table) -> Bool {

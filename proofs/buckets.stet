@@ -102,6 +102,31 @@ pub proof fn same_packed_is_same_buckets(a: Buckets, b: Buckets) {
   }
 }
 
+pub proof fn same_slots_is_same_buckets(a: Buckets, b: Buckets) {
+  require a.count == b.count, a.width == b.width, a.slots() == b.slots()
+  claim identical(a, b)
+
+  prove every bit in 0..a.slot_count() * a.width {
+    bit_at(a.bytes, bit) == bit_at(b.bytes, bit)
+  } by {
+    same_slot_has_same_bits(a, b, bit / a.width, bit % a.width)
+  }
+
+  prove every i in 0..a.bytes.size { a.bytes[i] == b.bytes[i] } by {
+    same_bits_are_same_byte(a.bytes, b.bytes, i)
+  }
+}
+
+proof fn same_slot_has_same_bits(a: Buckets, b: Buckets, slot: Int, k: Int) {
+  require a.count == b.count, a.width == b.width, 0 <= slot < a.slot_count(), 0 <= k < a.width
+  require a.slots()[slot] == b.slots()[slot]
+  claim bit_at(a.bytes, slot * a.width + k) == bit_at(b.bytes, slot * a.width + k)
+
+  number_has_bits(a.bytes, slot * a.width, a.width)
+  number_has_bits(b.bytes, slot * a.width, a.width)
+  prove has_bit(a.slots()[slot], k) == has_bit(b.slots()[slot], k)
+}
+
 // The value of a narrow bucket's slot, given the bucket's bits.
 spec fn lane(word: u64, width: Width, offset: Int) -> u64 {
   require width <= max_narrow_width, 0 <= offset < slots_per_bucket
