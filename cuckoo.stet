@@ -86,24 +86,48 @@ pub fn Filter.insert(edit self, item: T) fails InsertError {
 // The time that it takes, and the memory for undoing it, are in step with the list's length. That
 // memory is never more than `size_in_bytes()`.
 pub fn Filter.insert_all(edit self, items: [T]) fails InsertAllError {
-  claim if fails { identical(self, old self) }
+  claim if fails { identical(self, old self) } else { @has_gained(items, old self) }
+  claim if succeeds { identical(self, (old self).one_at_a_time(items)) }
+  claim if fails refusal { (old self).refuses(items, refusal) }
+  claim if items.is_empty() { succeeds }
   claim terminates
 
-  // For a list this long, a copy of the table is smaller than the items' trails would be.
+  // For a long list, a copy of the table is smaller than the items' trails would be.
   if items.size > @size_in_bytes() / trail_bytes {
-    var trial = @stored
-    for position, item in items {
-      _ = trial.insert(@hash(item)) catch reason { fail InsertAllError { position, reason } }
-    }
-
-    @stored = trial
-    return
+    @insert_with_backup(items)
+  } else {
+    @insert_with_trails(items)
   }
+}
+
+fn Filter.insert_with_backup(edit self, items: [T]) fails InsertAllError {
+  claim if fails { identical(self, old self) } else { @has_gained(items, old self) }
+  claim if succeeds { identical(self, (old self).one_at_a_time(items)) }
+  claim if fails refusal { (old self).refuses(items, refusal) }
+
+  backup = copy @stored
+  for position, item in items {
+    invariant @has_gained(items[..position], old self)
+    invariant identical(self, (old self).one_at_a_time(items[..position]))
+
+    @insert(item) catch reason {
+      @stored = backup
+      fail InsertAllError { position, reason }
+    }
+  }
+}
+
+fn Filter.insert_with_trails(edit self, items: [T]) fails InsertAllError {
+  claim if fails { identical(self, old self) } else { @has_gained(items, old self) }
+  claim if succeeds { identical(self, (old self).one_at_a_time(items)) }
+  claim if fails refusal { (old self).refuses(items, refusal) }
 
   var trails = List<Trail>()
   trails.reserve_exact(items.size)
   spec var tables: List<Table> = [@stored]
   for position, item in items {
+    invariant @has_gained(items[..position], old self)
+    invariant identical(self, (old self).one_at_a_time(items[..position]))
     invariant trails.size == position and tables.size == position + 1
     invariant identical(tables[0], old @stored) and identical(tables[position], @stored)
     invariant every at in 0..position { tables[at + 1].came_from(tables[at], trails[at]) }
@@ -112,6 +136,7 @@ pub fn Filter.insert_all(edit self, items: [T]) fails InsertAllError {
       for at, earlier in reverse trails {
         invariant identical(@stored, tables[at])
 
+        prove @stored.came_from(tables[at], earlier)
         @stored.take_back(earlier)
       }
 
@@ -205,6 +230,36 @@ pub spec fn Filter.has_changed_by(self, change: Int, item: T, before: Filter<T>)
   @size() == before.size() + change and @has_settings_of(before) and every other: T {
     @copies(other) == before.copies(other) + if before.confuses(other, item) { change } else { 0 }
   }
+}
+
+// Whether the filter has one more copy than `before` for each of the items, and differs in nothing
+// else that a lookup can see.
+pub spec fn Filter.has_gained(self, items: [T], before: Filter<T>) -> Bool {
+  opaque
+  @size() == before.size() + items.size and @has_settings_of(before) and every other: T {
+    @copies(other) == before.copies(other) + items.count(item => before.confuses(other, item))
+  }
+}
+
+// The filter that single insertions of the items give, if they all succeed.
+pub spec fn Filter.one_at_a_time(self, items: [T]) -> Filter<T> fails InsertError {
+  if items.is_empty() { return self }
+  last = items.size - 1
+  @one_at_a_time(items[..last]).with_item(items[last])
+}
+
+// Whether single insertions of the items succeed up to the refusal's position, and there fail for
+// its reason.
+pub spec fn Filter.refuses(self, items: [T], refusal: InsertAllError) -> Bool {
+  refusal.position < items.size
+    and @one_at_a_time(items[..refusal.position]) returns filter
+    and filter.with_item(items[refusal.position]) fails refusal.reason
+}
+
+fn Filter.with_item(self, item: T) -> Filter<T> fails InsertError {
+  var filter = self
+  filter.insert(item)
+  filter
 }
 
 pub spec fn Filter.has_settings_of(self, other: Filter<T>) -> Bool {

@@ -57,7 +57,7 @@ test "a loaded filter takes a list as the saved one would have" {
   expect filter.save(sample) == given_list(items, capacity: 1000).save(sample)
 }
 
-// The first two lists are long enough to go into a copy of the table, and the others are undone.
+// The first two lists are long enough to be undone by a copy of the table, and the others aren't.
 test "a list that's refused partway leaves no trace, and can be given again up to that item" {
   items = first_numbers(1100)
   stored = each(0, 500, 1060, 1086)
@@ -147,7 +147,7 @@ test "a list may hold records, or borrowed bytes or names" {
   expect seen.size() == 2 and seen.may_contain("otter")
 }
 
-// The table takes 26 KB, so the last two lists go into a copy of it. Nine -1s refuse each list.
+// The table takes 26 KB, so it's copied for the last two lists. Nine -1s refuse each list.
 test "a list takes at most 32 bytes an item, and never more than a copy of the table" {
   var filter = holding([], capacity: 20_000)
   items = first_numbers(each(0, 10, 800, 850, 20_000))
