@@ -7,7 +7,7 @@ import ./saved
 import ./sizing { is_within_reach }
 
 // A careful caller removes only what it has stored, so it names an item by its place in its list.
-pub type Call = insert(Int) | remove_stored(Size)
+pub type Call = insert(Int) | insert_all(List<Int>) | remove_stored(Size)
 
 // Makes any calls on an empty filter, which may have any hash function, size and seed. It returns
 // the items that were inserted and haven't been removed, with one entry for each copy.
@@ -35,6 +35,12 @@ pub fn no_stored_item_is_denied(edit filter: Filter<Int>, calls: [Call]) -> List
         filter.insert(item) catch _ { continue }
         stored.push(item)
       }
+      :insert_all(items) => {
+        spec before = filter
+        filter.insert_all(items) catch _ { continue }
+        proof list_adds_its_copies(old filter, before, filter, stored, items)
+        stored.extend(items)
+      }
       :remove_stored(at) => if at < stored.size {
         _ = filter.remove(stored[at])
         _ = stored.remove(at)
@@ -43,6 +49,29 @@ pub fn no_stored_item_is_denied(edit filter: Filter<Int>, calls: [Call]) -> List
   }
 
   stored
+}
+
+proof fn list_adds_its_copies(
+  start: Filter<Int>,
+  before: Filter<Int>,
+  after: Filter<Int>,
+  stored: [Int],
+  items: [Int],
+) {
+  require before.has_settings_of(start), after.has_gained(items, before)
+  require every item: Int {
+    before.copies(item) == stored.count(each_one => start.confuses(item, each_one))
+  }
+
+  claim after.has_settings_of(start) and after.size() == before.size() + items.size
+  claim every item: Int {
+    after.copies(item) == (stored + items).count(each_one => start.confuses(item, each_one))
+  } by {
+    prove items.count(each_one => before.confuses(item, each_one))
+      == items.count(each_one => start.confuses(item, each_one))
+  }
+
+  unfold after.has_gained(items, before)
 }
 
 // The law above would also hold of a filter that refused everything, and it starts from a filter
