@@ -70,8 +70,6 @@ proof fn list_adds_its_copies(
     prove items.count(each_one => before.confuses(item, each_one))
       == items.count(each_one => start.confuses(item, each_one))
   }
-
-  unfold after.has_gained(items, before)
 }
 
 // The law above would also hold of a filter that refused everything, and it starts from a filter
