@@ -135,7 +135,6 @@ pub fn Table.insert(edit self, hash: u64) -> Trail fails InsertError {
 // Undoes the latest insertion that still stands, given its trail. Unlike a removal, that also moves
 // back every fingerprint that it evicted.
 pub fn Table.take_back(edit self, trail: Trail) {
-  require trail.room < @buckets.slot_count(), @size > 0
   proved require any before: Table { @came_from(before, trail) }
   claim every before: Table {
     if (old self).came_from(before, trail) { identical(self, before) }
