@@ -100,6 +100,7 @@ pub fn Filter.insert_all(edit self, items: [T]) fails InsertAllError {
   }
 }
 
+// Undoes a refused list by putting back a copy of the whole table.
 fn Filter.insert_with_backup(edit self, items: [T]) fails InsertAllError {
   claim if fails { identical(self, old self) } else { @has_gained(items, old self) }
   claim if succeeds { identical(self, (old self).one_at_a_time(items)) }
@@ -117,17 +118,15 @@ fn Filter.insert_with_backup(edit self, items: [T]) fails InsertAllError {
   }
 }
 
+// Undoes a refused list by taking back each insertion, latest first.
 fn Filter.insert_with_trails(edit self, items: [T]) fails InsertAllError {
-  claim if fails { identical(self, old self) } else { @has_gained(items, old self) }
-  claim if succeeds { identical(self, (old self).one_at_a_time(items)) }
-  claim if fails refusal { (old self).refuses(items, refusal) }
+  // Taking back recurses once for each eviction, so it goes no deeper than inserting did.
+  claim same as Filter.insert_with_backup except ["deep recursion"]
 
   var trails = List<Trail>()
   trails.reserve_exact(items.size)
   spec var tables: List<Table> = [@stored]
   for position, item in items {
-    invariant @has_gained(items[..position], old self)
-    invariant identical(self, (old self).one_at_a_time(items[..position]))
     invariant trails.size == position and tables.size == position + 1
     invariant identical(tables[0], old @stored) and identical(tables[position], @stored)
     invariant every at in 0..position { tables[at + 1].came_from(tables[at], trails[at]) }

@@ -134,6 +134,8 @@ pub fn Table.insert(edit self, hash: u64) -> Trail fails InsertError {
 
 // Undoes the latest insertion that still stands, given its trail. Unlike a removal, that also moves
 // back every fingerprint that it evicted.
+//
+// Careful: generic code calls this, so a plain `require` here would fail in every user's release.
 pub fn Table.take_back(edit self, trail: Trail) {
   proved require any before: Table { @came_from(before, trail) }
   claim every before: Table {
