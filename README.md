@@ -23,6 +23,7 @@ fn main() {
 |-|-|
 | `Filter<T>.new(hash, capacity, false_positive_rate, seed)` | Makes an empty filter, which never grows. It accepts a capacity from 0 to 2^44, with any rate that's under 1 and at least `5.3e-17 + capacity * 1.1e-19`. Other settings fail with a `SettingsError`, though a positive rate under that limit is accepted if the table can meet it. |
 | `insert(item)` | Stores another copy. It fails with an `InsertError`, `:crowded` or `:too_many_copies`, and then changes nothing. |
+| `insert_all(items)` | Stores a copy of each item in a list, in order. It fails with an `InsertAllError`, which has a `position` and a `reason`, and then stores none of them. |
 | `may_contain(item)` | Returns false if the item is certainly absent. |
 | `remove(item)` | Removes one copy, or returns false if the item is certainly absent. |
 | `save(sample)` | Returns the filter as bytes, 52 more than `size_in_bytes()`, and leaves it unchanged. |
@@ -35,6 +36,32 @@ demo/main.stet tracks network connections as they open and close. Build it with 
 - **Remove only what you inserted, and no more often than you inserted it.** Otherwise you may take another item's fingerprint, and that item is then denied. A true from `may_contain` isn't enough, and an insertion that failed doesn't count.
 - **The rate is an average,** for a good 64-bit hash and a load within capacity. Past the capacity it grows in step with `size()`, and a small filter can take many times its capacity, so don't wait for a refusal to tell you. An integer that's its own hash usually does as well, but not always: multiples of 2^30 + 1 got 3.8% where 3% was asked for. Items with equal hashes always look alike, so a 32-bit hash adds `size / 2^32` to it. If an attacker chooses the items, use a keyed hash such as `siphash`. The seed only chooses evictions.
 - **The capacity is for distinct items.** An item fits at most 8 times, and its copies all compete for two buckets. So repeats crowd a filter sooner. With a capacity of a million, the first refusal came after 1,019,000 insertions of distinct items, 907,000 when every item was inserted twice, 635,000 for three times, and 30,000 for five. At seven times it can come after a few hundred. Such a refusal is usually `:crowded`, even though the filter is nearly empty.
+
+## Inserting a list
+`insert_all` gives the very filter that inserting the items one at a time would, with the same evictions. The list may have any length, and an empty one always succeeds.
+
+```stet
+import local/cuckoo { Filter }
+import xxh
+
+fn hash_name(name: Str) -> u64 { xxh.xxh64(name) }
+
+fn main() {
+  var seen = Filter<Str>.new(hash_name, capacity: 1000, false_positive_rate: 0.01, seed: 7)
+  seen.insert_all(["heron", "otter", "heron"])
+  for _ in 0..6 { seen.insert("heron") }
+
+  // A ninth "heron" doesn't fit, so "vole" isn't stored either.
+  seen.insert_all(["vole", "heron"]) catch refusal {
+    Console.print("{refusal.position} {refusal.reason == :too_many_copies}")  // 1 true
+  }
+
+  Console.print("{seen.size()} {seen.may_contain("vole")}")  // 9 false
+}
+```
+
+- **A list goes in whole or not at all.** It fails at the first item that can't be stored, and tries none after it. The error's `position` is that item's, counted from 0, and its `reason` is `:crowded` or `:too_many_copies`. The filter is then exactly as it was, so don't remove the items before that position. To keep them, insert `items[..refusal.position]`, which will succeed if the filter hasn't changed since.
+- **Its time goes by the list's length,** and not by the table's size, even if it's refused. So does the memory for undoing it, which is at most 32 bytes an item, and never more than `size_in_bytes()`.
 
 ## Saving and loading
 The package touches no files. `save` gives you bytes, and `load` takes them back.
@@ -99,21 +126,23 @@ second      = (2 * (mix(fingerprint) * (buckets / 2) / 2^64) + 1 - first) mod bu
 
 ## What's proved
 These hold for every hash, seed and table size. The table, which sees only hashes, is proved down to its packed bytes. The thin generic layer over it is proved for `Filter<Int>`.
-- After any run of insertions, and removals of stored items, no stored item is denied and `size()` is exact (proved.stet).
+- After any run of insertions, of items or of lists, and removals of stored items, no stored item is denied and `size()` is exact (proved.stet).
 - `new` accepts the settings that are given above, and refuses a capacity that's out of range or a rate that isn't between 0 and 1.
 - The table has enough slots to be 95% full at capacity, and just 64 to 72 more.
 - Its fingerprints are the narrowest, from 8 bits up, for which the formula in sizing.stet meets your rate, to a part in a million. Mixed hashes are shared evenly among all the buckets and fingerprints, as that formula assumes. That the mixing is good, and that real false positives follow the formula, is only tested.
 - A filter starts empty, with the hash function, capacity and seed that you gave, and no call changes those.
-- An insertion adds one copy and a removal takes one away. Nothing changes for any other item, unless it has the same fingerprint and buckets.
-- An insertion that fails, or a removal that finds nothing, leaves every byte of the filter as it was.
-- An insertion succeeds if either of the item's buckets has room, as they do in a new filter, and fails with `:too_many_copies` exactly when the two hold 8 copies of its fingerprint.
+- Inserting an item adds one copy and a removal takes one away. Nothing changes for any other item, unless it has the same fingerprint and buckets.
+- A list that goes in gives the very filter that single insertions of its items give, with one more copy for each entry. An empty list always goes in.
+- A list is refused only at the first item that single insertions would refuse, and the error has that position and reason.
+- An insertion that fails, whether of an item or a list, or a removal that finds nothing, leaves every byte of the filter as it was.
+- Inserting an item succeeds if either of its buckets has room, as they do in a new filter, and fails with `:too_many_copies` exactly when the two hold 8 copies of its fingerprint.
 - A lookup or a removal finds an item exactly when its fingerprint is in one of its two buckets.
 - A lookup or a removal examines no other bucket. It makes at most 8 reads, and a removal at most one write (proved.stet). This is proved of the calls on a `Filter<Int>`, and it counts the calls of `Buckets.bits_from` and `Buckets.set`. It never calls `Buckets.packed`, which lends the table for saving. That nothing else in buckets.stet touches the private bytes isn't proved.
 - Any filter that's saved, and loaded with the same hash function and sample, loads and is identical to the saved one (proved.stet). If the sample's hash differs, the load fails with `:different_hash`.
 - Saved bytes that were cut, added to or changed in any one byte are refused, with the first reason that applies (proved.stet).
 - Bytes that load are the saved form of a sound filter, with an exact size and the right number of buckets for its capacity. It saves to those very bytes again (proved.stet), and the rules here for insertions, lookups and removals hold for it.
 - The saved bytes have the header, length and checksum that are given above.
-- No call panics or runs forever, whatever bytes were loaded, unless your hash function does, or there's no memory for the table. In that case `new`, `save` or `load` panics, and doesn't fail with an error, so limit a capacity or a file's size that comes from outside.
+- No call panics or runs forever, whatever bytes were loaded, unless your hash function does, or there's no memory for the table, or for undoing a list. In that case `new`, `save`, `load` or `insert_all` panics, and doesn't fail with an error, so limit a capacity or a file's size that comes from outside.
 
 ## What's only tested
 - That distinct items fit up to the capacity, which depends on evictions finding room. It's very likely and not certain: none was refused in two million trial filters of 10 to 10,000 items, or in filters of 50 million to 3 billion. Larger filters have less room to spare, so test/margin.stet checks that a million has over 1%.
@@ -121,12 +150,13 @@ These hold for every hash, seed and table size. The table, which sees only hashe
 - The false-positive rate, within capacity and past it, the memory that's used, and which rates are refused as too low.
 - That every bit of the seed affects evictions, that the same seed repeats them, and that it doesn't change which items are false positives.
 - That a refused insertion is refused the same way if you try it again.
+- A list's time (test/lists.stet) and memory, the words of its error, and that no item after the refused one is hashed.
 - That the saved table, read as described above, gives the filter's answers, and that filters which version 1 saved still load and answer alike (tests/version_1.tests). Running those tests as JavaScript and Wasm, by hand, gave the same bytes.
 - That bytes with a right checksum whose parts disagree are refused as `:damaged`, and not for another reason.
 - The memory that saving and loading take, and that a second run loads ten million items from a file (test/restart.stet).
 
 ## Design and speed
-A bucket has four fingerprints of 8 to 57 bits, packed with no gaps. The table is at most 95% full at capacity, and isn't rounded up to a power of two. An insertion tries up to 250 evictions. Only `new`, `save` and `load` allocate.
+A bucket has four fingerprints of 8 to 57 bits, packed with no gaps. The table is at most 95% full at capacity, and isn't rounded up to a power of two. An insertion tries up to 250 evictions. Only `new`, `save`, `load` and `insert_all` allocate. To undo a refused list, `insert_all` keeps a short trail for each item, from which its evictions can be followed backwards, or a copy of the table if that's smaller.
 
 These are rough times for a call, on one core at a rate of 1%, with integers as their own hashes. To measure your machine, build bench/main.stet and give it a capacity.
 
@@ -134,6 +164,13 @@ These are rough times for a call, on one core at a rate of 1%, with integers as 
 |-|-|-|-|
 | 100,000 | 23 ns | 7 ns | 12 ns |
 | 50,000,000 | 180 ns | 65 ns | 95 ns |
+
+A list takes about as long as its items would one at a time. These times are for each item, in filling a filter to its capacity, and are from a separate run.
+
+| Items | One at a time | In lists of ten | In one list |
+|-|-|-|-|
+| 100,000 | 33 ns | 36 ns | 33 ns |
+| 50,000,000 | 123 ns | 134 ns | 127 ns |
 
 Saving and loading take time in step with the table's size. These times are from a later run of the benchmark, for a filter at capacity, and leave out the disk.
 
