@@ -125,24 +125,33 @@ second      = (2 * (mix(fingerprint) * (buckets / 2) / 2^64) + 1 - first) mod bu
 ```
 
 ## What's proved
-These hold for every hash, seed and table size. The table, which sees only hashes, is proved down to its packed bytes. The thin generic layer over it is proved for `Filter<Int>`.
-- After any run of insertions, of items or of lists, and removals of stored items, no stored item is denied and `size()` is exact (proved.stet).
-- `new` accepts the settings that are given above, and refuses a capacity that's out of range or a rate that isn't between 0 and 1.
-- The table has enough slots to be 95% full at capacity, and just 64 to 72 more.
-- Its fingerprints are the narrowest, from 8 bits up, for which the formula in sizing.stet meets your rate, to a part in a million. Mixed hashes are shared evenly among all the buckets and fingerprints, as that formula assumes. That the mixing is good, and that real false positives follow the formula, is only tested.
+These hold for every hash, seed and table size, down to the table's packed bytes. They're proved for `Filter<Int>`. Other types of item run the same code, but are only tested. Two items *look alike* if they have the same fingerprint and the same two buckets.
+
+**Making a filter**
+- `new` accepts every capacity and rate in the ranges given above. It refuses a capacity that's out of range, or a rate that isn't between 0 and 1.
 - A filter starts empty, with the hash function, capacity and seed that you gave, and no call changes those.
-- Inserting an item adds one copy and a removal takes one away. Nothing changes for any other item, unless it has the same fingerprint and buckets.
+- The table has enough slots to be 95% full at capacity, and just 64 to 72 more.
+- Its fingerprints are the narrowest, from 8 bits up, for which the formula in sizing.stet meets your rate, to a part in a million. That formula assumes that hashes, once mixed, are shared evenly among the buckets and fingerprints, and they are. That your items really get that rate is only tested.
+
+**Inserting, looking up and removing**
+- Start with a new filter, insert items or lists, and remove only what's stored. Then no stored item is ever denied, and `size()` is exact (proved.stet).
+- Inserting an item adds one copy, and a removal takes one away. Nothing changes for any other item, unless the two look alike.
+- Inserting an item succeeds if either of its buckets has room, as they do in a new filter. It fails with `:too_many_copies` exactly when 8 copies are stored of it and of items that look like it. That evictions find room when both buckets are full is only tested.
 - A list that goes in gives the very filter that single insertions of its items give, with one more copy for each entry. An empty list always goes in.
 - A list is refused only at the first item that single insertions would refuse, and the error has that position and reason.
 - An insertion that fails, whether of an item or a list, or a removal that finds nothing, leaves every byte of the filter as it was.
-- Inserting an item succeeds if either of its buckets has room, as they do in a new filter, and fails with `:too_many_copies` exactly when the two hold 8 copies of its fingerprint.
 - A lookup or a removal finds an item exactly when its fingerprint is in one of its two buckets.
-- A lookup or a removal examines no other bucket. It makes at most 8 reads, and a removal at most one write (proved.stet). This is proved of the calls on a `Filter<Int>`, and it counts the calls of `Buckets.bits_from` and `Buckets.set`. It never calls `Buckets.packed`, which lends the table for saving. That nothing else in buckets.stet touches the private bytes isn't proved.
-- Any filter that's saved, and loaded with the same hash function and sample, loads and is identical to the saved one (proved.stet). If the sample's hash differs, the load fails with `:different_hash`.
-- Saved bytes that were cut, added to or changed in any one byte are refused, with the first reason that applies (proved.stet).
-- Bytes that load are the saved form of a sound filter, with an exact size and the right number of buckets for its capacity. It saves to those very bytes again (proved.stet), and the rules here for insertions, lookups and removals hold for it.
+- It examines no other bucket, and makes at most 8 reads. A removal makes at most one write (proved.stet). The proof counts calls of the functions in buckets.stet that read and write the table, and takes on trust that nothing else there touches it.
+
+**Saving and loading**
+- A filter that's saved, and loaded with the same hash function and sample, loads and is identical to the saved one (proved.stet). If the sample's hash differs, the load fails with `:different_hash`.
 - The saved bytes have the header, length and checksum that are given above.
-- No call panics or runs forever, whatever bytes were loaded, unless your hash function does, or there's no memory for the table, or for undoing a list. In that case `new`, `save`, `load` or `insert_all` panics, and doesn't fail with an error, so limit a capacity or a file's size that comes from outside.
+- Saved bytes that are cut short, have more added at the end, or have any one byte changed are refused, with the first reason that applies (proved.stet). So are any bytes whose length or checksum is wrong. Damage to several bytes can still pass the checksum, about once in 4 billion times if it's random.
+- Bytes that load give a working filter, with an exact size and the right number of buckets for its capacity. It saves to those very bytes again (proved.stet), and each insertion, lookup and removal keeps the rules above. If the bytes were forged, it needn't hold your items or meet your rate.
+
+**Crashes and hangs**
+- No call panics or runs forever, whatever bytes were loaded, unless your hash function does or memory runs out.
+- Running out of memory is a panic, and not an error that you can catch, so limit a capacity or a file's size that comes from outside. `new`, `save`, `load` and `insert_all` ask for memory. The system may only supply a new table's memory as it fills, so a `new` that succeeds doesn't show that there will be enough.
 
 ## What's only tested
 - That distinct items fit up to the capacity, which depends on evictions finding room. It's very likely and not certain: none was refused in two million trial filters of 10 to 10,000 items, or in filters of 50 million to 3 billion. Larger filters have less room to spare, so test/margin.stet checks that a million has over 1%.
