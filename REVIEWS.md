@@ -44,3 +44,21 @@ These are within what README.md or NOTES.md allows, but could hurt a user.
 - **An integer that's its own hash can miss the rate by more than README.md's example suggests.** It gives 3.8% where 3% was asked for, for multiples of 2^30 + 1. Those also got 6.4% for 3% at a capacity of a million, and 2.8% for 0.75% at 500,000. The other strides met their rates, and so did this one with xxh.
 - **A capacity of 0 ignores the rate, and still takes items.** With a rate of 1e-9 and 50 items, 2.4% of other items were reported. A filter that's sized from an empty table's row count would get that with no error.
 - **A capacity that doesn't fit in memory stops the program.** 30 billion, on a machine with 24 GB, ended it with "stopped: Memory" and no `SettingsError`. A table's memory is only taken as it's written, so a `new` that succeeds doesn't show that there will be enough.
+
+## 2027-01-06, a second review, at 83d4967
+I found no new bug. The code hasn't changed since the review above, so its two bugs are still open. I didn't run them again.
+
+### What I tried
+I looked where that review didn't, again from separate programs that add the package.
+- Every capacity from 0 to 30,000, at two rates and two seeds, filled until its first refusal. Each took at least 57 items past its capacity. With 8-bit fingerprints, capacities of 100 and 300 million took over 1.3% more.
+- The lowest rate that each of six widths from 8 to 17 bits is chosen for, at capacities from 1 to a million, with 100 million lookups each. All met their rates, within chance. Extreme settings, such as NaN, -0.0, 5e-324 and the least and greatest Int, got the right errors.
+- A reader in Python that follows README's layout, on overfilled filters of all 50 widths. It agreed on every lookup, and a JavaScript release gave the same bytes and answers as a native one.
+- Four cores sharing a crowded filter through a locked port, with 200,000 lists, removals and reloads. 74,000 lists were refused, no item was lost, and the size ended at 0.
+- The peak memory of lists of 2 to 8 million items that are refused at their last, in a 132 MB table. It kept to 32 bytes an item, and to one copy of the table.
+- Hashes that carry a key or a salt, and filters that are kept in a Map and outlive their salt's variable. A load with a changed key is refused.
+- `stet run`, a user's tests, and development and debug builds, with tables for up to ten million. Lists stay quick in all of them.
+- `stet release` of the package, and of programs that save and load, with and without `insert_all`. They used FNV, SHA-256, a salted hash, a recursive hash of a tree, floats and a `unique` type. All were released. So were README's way to keep the start of a refused list, and a program with its own claims that what it inserted is present.
+
+### For the owner to decide
+README.md names this gap, but its own example falls into it.
+- **The sample "probe" misses a likely change of hash.** I saved "Heron0" to "Heron999" with README's `hash_name` and sample, and loaded them with a hash that first lowers the case, as a later version of a program might. The load succeeded, and 993 of the 1,000 names were denied. README.md says to choose a sample that's like your items, but callers copy the example. Should its sample be longer, with capitals, spaces at its ends and letters outside ASCII?
