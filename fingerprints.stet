@@ -135,9 +135,9 @@ pub fn Table.insert(edit self, hash: u64) -> Trail fails InsertError {
 // Undoes the latest insertion that still stands, given its trail. Unlike a removal, that also moves
 // back every fingerprint that it evicted.
 //
-// Careful: generic code calls this, so a plain `require` here would fail in every user's release.
+// Careful: this has to accept any trail, even another table's. Generic code calls it, so each
+// user's release would have to prove a `require` or a `proved require` again, and some can't.
 pub fn Table.take_back(edit self, trail: Trail) {
-  proved require any before: Table { @came_from(before, trail) }
   claim every before: Table {
     if (old self).came_from(before, trail) { identical(self, before) }
   } by {
@@ -146,8 +146,8 @@ pub fn Table.take_back(edit self, trail: Trail) {
 
   claim terminates
 
-  _ = pull_out(edit @buckets, trail)
-  @size -= 1
+  if trail.room >= @buckets.slot_count() { return }
+  if pull_out(edit @buckets, trail).fingerprint != vacant { @size -= 1 }
 }
 
 // Removes one copy of the hash's fingerprint, and returns whether there was one.
@@ -244,6 +244,7 @@ fn pull_out(edit buckets: Buckets, trail: Trail) -> Entry {
   claim 0 <= result.bucket < buckets.count and result.fingerprint <= buckets.max_value
   claim rewound(buckets.count, (old buckets).slots(), trail)
     == Rewound { slots: buckets.slots(), entry: result }
+  claim occupied_slots(buckets) == occupied_slots(old buckets) - Int(result.fingerprint != vacant)
 
   if trail.evictions == 0 { return exchange(edit buckets, trail.room, vacant) }
 

@@ -126,3 +126,9 @@ test "the longest chain of evictions is taken back too" {
 
   expect longest == max_evictions
 }
+
+test "a trail from another table leaves the size exact" (trail: Trail) {
+  var filter = filled(16, 12, seed: 1)
+  filter.take_back(Trail { ..trail, room: trail.room % 70 })
+  expect filter == Table.unpack(filter.shape(), filter.seed, filter.packed())
+}
