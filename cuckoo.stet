@@ -74,6 +74,8 @@ pub fn Filter.insert(edit self, item: T) fails InsertError {
   claim if fails { identical(self, old self) } else { @has_changed_by(1, item, old self) }
   claim (fails :too_many_copies) == ((old self).copies(item) == 8)
   claim if (old self).has_vacancy_for(item) { succeeds }
+  claim if succeeds { identical(self, (old self).with_item(item)) }
+  claim if fails reason { (old self).with_item(item) fails reason }
   claim terminates
 
   _ = @stored.insert(@hash(item))
@@ -89,6 +91,10 @@ pub fn Filter.insert_all(edit self, items: [T]) fails InsertAllError {
   claim if fails { identical(self, old self) } else { @has_gained(items, old self) }
   claim if succeeds { identical(self, (old self).one_at_a_time(items)) }
   claim if fails refusal { (old self).refuses(items, refusal) }
+  claim if succeeds {
+    every item in items { @copies(item) > 0 }
+  }
+
   claim if items.is_empty() { succeeds }
   claim terminates
 
@@ -120,18 +126,21 @@ fn Filter.insert_with_backup(edit self, items: [T]) fails InsertAllError {
 
 // Undoes a refused list by taking back each insertion, latest first.
 fn Filter.insert_with_trails(edit self, items: [T]) fails InsertAllError {
-  // Taking back recurses once for each eviction, so it goes no deeper than inserting did.
-  claim same as Filter.insert_with_backup except ["deep recursion"]
+  claim if fails { identical(self, old self) } else { @has_gained(items, old self) }
+  claim if succeeds { identical(self, (old self).one_at_a_time(items)) }
+  claim if fails refusal { (old self).refuses(items, refusal) }
 
   var trails = List<Trail>()
   trails.reserve_exact(items.size)
   spec var tables: List<Table> = [@stored]
   for position, item in items {
+    invariant @has_gained(items[..position], old self)
+    invariant identical(self, (old self).one_at_a_time(items[..position]))
     invariant trails.size == position and tables.size == position + 1
     invariant identical(tables[0], old @stored) and identical(tables[position], @stored)
     invariant every at in 0..position { tables[at + 1].came_from(tables[at], trails[at]) }
 
-    trail = @stored.insert(@hash(item)) catch reason {
+    trail = @insert_for_trail(item) catch reason {
       for at, earlier in reverse trails {
         invariant identical(@stored, tables[at])
 
@@ -145,6 +154,16 @@ fn Filter.insert_with_trails(edit self, items: [T]) fails InsertAllError {
     trails.push(trail)
     spec tables = tables + [@stored]
   }
+}
+
+// Does what `insert` does, and returns the trail by which that can be taken back.
+fn Filter.insert_for_trail(edit self, item: T) -> Trail fails InsertError {
+  claim if fails { identical(self, old self) } else { @has_changed_by(1, item, old self) }
+  claim if succeeds { identical(self, (old self).with_item(item)) }
+  claim if fails reason { (old self).with_item(item) fails reason }
+  claim if succeeds { @stored.came_from(old @stored, result) }
+
+  @stored.insert(@hash(item))
 }
 
 // Removes one copy of the item, or returns false if it's certainly absent.
@@ -212,8 +231,18 @@ pub spec fn Filter.copies(self, item: T) -> Int { @stored.copies(@hash(item)) }
 pub spec fn Filter.confuses(self, a: T, b: T) -> Bool {
   claim if identical(a, b) { result }
 
-  @stored.confuses(@hash(a), @hash(b))
+  @stored.confuses(@hash_of(a), @hash_of(b))
 }
+
+// The item's hash, or 0 if the user's function would panic on it, as one that overflows does. A
+// definition that goes over a list needs this, or it can't be used with such a function at all.
+spec fn Filter.hash_of(self, item: T) -> u64 {
+  has_hash = @call_hash(item) returns _
+  if has_hash { @call_hash(item) } else { 0 }
+}
+
+// A proof can only ask whether a named function returns, and not a stored one.
+fn Filter.call_hash(self, item: T) -> u64 { @hash(item) }
 
 // Whether one of the item's two buckets has an empty slot.
 pub spec fn Filter.has_vacancy_for(self, item: T) -> Bool { @stored.has_vacancy_for(@hash(item)) }
@@ -255,9 +284,14 @@ pub spec fn Filter.refuses(self, items: [T], refusal: InsertAllError) -> Bool {
     and filter.with_item(items[refusal.position]) fails refusal.reason
 }
 
-fn Filter.with_item(self, item: T) -> Filter<T> fails InsertError {
+// The filter that a single insertion gives, as `insert` claims.
+pub spec fn Filter.with_item(self, item: T) -> Filter<T> fails InsertError {
+  @with_hash(@hash_of(item))
+}
+
+fn Filter.with_hash(self, hash: u64) -> Filter<T> fails InsertError {
   var filter = self
-  filter.insert(item)
+  _ = filter.stored.insert(hash)
   filter
 }
 
