@@ -1,0 +1,85 @@
+// Has long lists refused in large filters. That has to leave no trace, and take time only for the
+// items that were tried. The limits on time are generous, so that a busy machine doesn't fail.
+
+import cuckoo { Filter, InsertAllError }
+
+const sample = 12_345
+
+fn hash_number(number: Int) -> u64 { u64.wrap(number) }
+
+type Broken = wrong_answer | refusal_left_a_trace | lists_differ | too_slow(Text)
+
+fn empty_filter(capacity: Int) -> Filter<Int> {
+  Filter<Int>.new(hash_number, capacity, false_positive_rate: 0.01, seed: 7)
+}
+
+fn full_of_zeros(capacity: Int) -> Filter<Int> {
+  var filter = empty_filter(capacity)
+  for _ in 0..8 { filter.insert(0) }
+  filter
+}
+
+fn have_refused(edit filter: Filter<Int>, items: [Int], position: Size) {
+  filter.insert_all(items) catch refusal {
+    if refusal == InsertAllError { position, reason: :too_many_copies } { return }
+  }
+
+  fail Broken.wrong_answer
+}
+
+fn refuse_at_the_start() {
+  var filter = full_of_zeros(10_000_000)
+  items = List.filled_by(1_000_000, n => n)
+  deadline = Clock.monotonic() + 1s
+  for _ in 0..10_000 {
+    have_refused(edit filter, items, position: 0)
+    if Clock.monotonic() > deadline { fail Broken.too_slow("refusing at the start") }
+  }
+
+  if filter.size() != 8 { fail Broken.refusal_left_a_trace }
+}
+
+fn skip_the_refused_items() {
+  capacity = 4_000_000
+  items = List.filled_by(capacity, n => if n % 100 == 0 { 0 } else { n })
+  start = Clock.monotonic()
+  var one_at_a_time = empty_filter(capacity)
+  for item in items {
+    one_at_a_time.insert(item) catch _ {}
+  }
+
+  deadline = Clock.monotonic() + (Clock.monotonic() - start) * 15
+
+  var filter = empty_filter(capacity), done = 0, refusals = 0
+  loop {
+    filter.insert_all(items[done..]) catch refusal {
+      filter.insert_all(items[done..][..refusal.position])
+      done += refusal.position + 1
+      refusals += 1
+      if Clock.monotonic() > deadline { fail Broken.too_slow("skipping the refused items") }
+      continue
+    }
+
+    break
+  }
+
+  if refusals != 39_992 or filter.size() != 3_960_008 { fail Broken.wrong_answer }
+  if filter.save(sample) != one_at_a_time.save(sample) { fail Broken.lists_differ }
+}
+
+fn refuse_early_and_late() {
+  var filter = full_of_zeros(1_000_000)
+  before = filter.save(sample)
+  for position in [1, 1000, 50_000, 899_999] {
+    items = List.filled_by(900_000, at => if at == position { 0 } else { at + 1 })
+    have_refused(edit filter, items, position)
+    if filter.save(sample) != before { fail Broken.refusal_left_a_trace }
+  }
+}
+
+fn main() {
+  refuse_early_and_late()
+  refuse_at_the_start()
+  skip_the_refused_items()
+  Console.print("refused lists left no trace, and took time only for the items that were tried")
+}
