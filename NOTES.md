@@ -1,7 +1,7 @@
 # Notes
 
 ## Open questions about the spec
-- When a list is refused partway, should the items before the refused one stay? The ticket for lists doesn't say. They don't stay, since SPEC.md and rule 3 say that a failed insertion leaves the filter exactly as it was. A caller who wants them can insert the list again, up to the error's position.
+None.
 
 ## Rules that must always hold
 1. An item that I stored is never denied, as long as I remove only what I inserted, and no more often than I inserted it.
@@ -15,6 +15,8 @@
 9. No bytes, however they were made, crash or hang my program, either in loading or in using what was loaded. Whatever sizes they state, loading takes little more memory than their own length.
 10. Every later release loads what this one saves, and gives the same answers from it.
 11. A list that goes in gives the very filter that inserting its items one at a time would have given.
+12. If my program can be released with single insertions, it can be released with lists in their place.
+13. A refused list takes time for the items that were tried, and not for those after them, however large the table is.
 
 ## Other rules
 - An insertion within capacity is very likely to succeed, and isn't promised. The margin shrinks as filters grow: refusals begin about 1.8% past a capacity of a million, and 0.9% past a billion. At that pace there's little or none left near the largest capacity, 2^44.
@@ -29,7 +31,7 @@
 - Trying a failed insertion again fails the same way, until the filter changes.
 - A list may have any length, and may take a filter past its capacity. An empty one always succeeds.
 - A list is refused at the first item that can't be stored, and none after it is tried. The error and its message give that item's position, counted from 0, and the reason.
-- Inserting a list takes time in step with its length, and not with the table's size, whether or not it's refused.
+- A list that goes in takes about as long as its items would one at a time.
 - The same settings, seed and calls always give the same filter.
 - Saving leaves a filter unchanged, and gives at most 128 bytes more than the memory that it reports. They're the same on every machine, given the same settings, seed, hash, calls and sample.
 - A load is refused with the first of these that applies: not a saved filter, an unknown version, damaged, a different hash.

@@ -77,7 +77,47 @@ fn refuse_early_and_late() {
   }
 }
 
+// The best of several runs leaves out the ones that another process interrupted.
+inline fn best_time(work: fn() fails Broken) -> Duration {
+  var best = forever
+  for _ in 0..5 {
+    start = Clock.monotonic()
+    work()
+    best = min(best, Clock.monotonic() - start)
+  }
+
+  best
+}
+
+// Wherever a list is refused, and however much follows, that takes at most a few times as long as
+// inserting and removing the items before the refused one.
+fn compare_with_the_items_tried(capacity: Int) {
+  var filter = full_of_zeros(capacity), singles = empty_filter(capacity)
+  var items = List.filled_by(capacity / 5, n => n + 1), position = 0
+  while position < capacity / 50 {
+    time_for_items = best_time(() => {
+      for item in items[..position] {
+        singles.insert(item) catch _ { fail Broken.wrong_answer }
+      }
+
+      for item in items[..position] { _ = singles.remove(item) }
+    })
+
+    items[position] = 0
+    for following in [0, capacity / 100, capacity / 6] {
+      time = best_time(() => have_refused(edit filter, items[..=position + following], position))
+      if time > time_for_items * 20 + 200us {
+        fail Broken.too_slow("{time} at {position}, before {following} more, for {capacity}")
+      }
+    }
+
+    items[position] = position + 1
+    position = position * 3 + 1
+  }
+}
+
 fn main() {
+  for capacity in [100_000, 10_000_000, 50_000_000] { compare_with_the_items_tried(capacity) }
   refuse_early_and_late()
   refuse_at_the_start()
   skip_the_refused_items()
