@@ -48,12 +48,18 @@ pub fn Buckets.new(count: BucketCount, width: Width) -> Buckets {
   Buckets.of_bytes(count, width, List.filled(packed_size(count, width) + padding, u8(0)))
 }
 
-// Makes the buckets whose `packed()` is these bytes. Any bytes of the right size will do.
-pub fn Buckets.unpack(count: BucketCount, width: Width, packed: [u8]) -> Buckets {
+// Makes the buckets whose `packed()` is these bytes. Any bytes of the right size will do. They're
+// copied over whatever is in `bytes`, so nothing is allocated if that has room.
+pub fn Buckets.unpack(
+  count: BucketCount,
+  width: Width,
+  packed: [u8],
+  take bytes: List<u8> = [],
+) -> Buckets {
   require count % 2 == 0, packed.size == packed_size(count, width)
   claim result.count == count and result.width == width and result.packed() == packed
 
-  var bytes = List<u8>()
+  bytes.clear()
   bytes.reserve_exact(packed.size + padding)
   bytes.extend(packed)
   bytes.grow_by(padding, 0)

@@ -10,9 +10,12 @@ pub module
 
 must not panic
 
-import ./fingerprints { Table, Trail, trail_bytes }
+import ./fingerprints { Table, trail_bytes }
 import ./saved
 import ./sizing
+
+// Copying this much of the table takes about as long as inserting an item.
+const bytes_copied_per_item = 512
 
 pub type SettingsError = sizing.SettingsError
 pub type InsertError = fingerprints.InsertError
@@ -85,8 +88,8 @@ pub fn Filter.insert(edit self, item: T) fails InsertError {
 // first that can't be stored. Then none of the list is stored, not even the items before that one,
 // and the filter is exactly as it was.
 //
-// The time that it takes, and the memory for undoing it, are in step with the list's length. That
-// memory is never more than `size_in_bytes()`.
+// Its time is in step with the number of items that it tries. The memory for undoing it is in step
+// with the list's length, and is never more than `size_in_bytes()`.
 pub fn Filter.insert_all(edit self, items: [T]) fails InsertAllError {
   claim if fails { identical(self, old self) } else { @has_gained(items, old self) }
   claim if succeeds { identical(self, (old self).one_at_a_time(items)) }
@@ -98,21 +101,25 @@ pub fn Filter.insert_all(edit self, items: [T]) fails InsertAllError {
   claim if items.is_empty() { succeeds }
   claim terminates
 
-  // For a long list, a copy of the table is smaller than the items' trails would be.
-  if items.size > @size_in_bytes() / trail_bytes {
-    @insert_with_backup(items)
-  } else {
-    @insert_with_trails(items)
-  }
+  var memory = List<u8>()
+  memory.reserve_exact(min(items.size * trail_bytes, @size_in_bytes()))
+  if items.size * trail_bytes <= @size_in_bytes() { return @insert_with_trails(items, edit memory) }
+
+  // This list's trails would be larger than a copy of the table, but copying would make an early
+  // refusal slow. So enough items to pay for the copy are tried first. They're taken back, since
+  // the copy overwrites their trails.
+  @insert_with_trails(items[..@size_in_bytes() / bytes_copied_per_item], edit memory)
+  @stored.take_back(memory)
+  @insert_with_backup(items, memory)
 }
 
-// Undoes a refused list by putting back a copy of the whole table.
-fn Filter.insert_with_backup(edit self, items: [T]) fails InsertAllError {
+// Undoes a refused list by putting back a copy of the whole table, which it keeps in `memory`.
+fn Filter.insert_with_backup(edit self, items: [T], take memory: List<u8>) fails InsertAllError {
   claim if fails { identical(self, old self) } else { @has_gained(items, old self) }
   claim if succeeds { identical(self, (old self).one_at_a_time(items)) }
   claim if fails refusal { (old self).refuses(items, refusal) }
 
-  backup = copy @stored
+  backup = @stored.copy_into(memory)
   for position, item in items {
     invariant @has_gained(items[..position], old self)
     invariant identical(self, (old self).one_at_a_time(items[..position]))
@@ -124,46 +131,36 @@ fn Filter.insert_with_backup(edit self, items: [T]) fails InsertAllError {
   }
 }
 
-// Undoes a refused list by taking back each insertion, latest first.
-fn Filter.insert_with_trails(edit self, items: [T]) fails InsertAllError {
+// Undoes a refused list by taking back each insertion. One that goes in leaves its `trails`.
+fn Filter.insert_with_trails(edit self, items: [T], edit trails: List<u8>) fails InsertAllError {
   claim if fails { identical(self, old self) } else { @has_gained(items, old self) }
   claim if succeeds { identical(self, (old self).one_at_a_time(items)) }
   claim if fails refusal { (old self).refuses(items, refusal) }
+  claim if succeeds { @stored.leads_back_to(old @stored, trails) }
 
-  var trails = List<Trail>()
-  trails.reserve_exact(items.size)
-  spec var tables: List<Table> = [@stored]
+  trails.clear()
   for position, item in items {
     invariant @has_gained(items[..position], old self)
     invariant identical(self, (old self).one_at_a_time(items[..position]))
-    invariant trails.size == position and tables.size == position + 1
-    invariant identical(tables[0], old @stored) and identical(tables[position], @stored)
-    invariant every at in 0..position { tables[at + 1].came_from(tables[at], trails[at]) }
+    invariant @stored.leads_back_to(old @stored, trails)
 
-    trail = @insert_for_trail(item) catch reason {
-      for at, earlier in reverse trails {
-        invariant identical(@stored, tables[at])
-
-        prove @stored.came_from(tables[at], earlier)
-        @stored.take_back(earlier)
-      }
-
+    @insert_and_record(item, edit trails) catch reason {
+      @stored.take_back(trails)
       fail InsertAllError { position, reason }
     }
-
-    trails.push(trail)
-    spec tables = tables + [@stored]
   }
 }
 
-// Does what `insert` does, and returns the trail by which that can be taken back.
-fn Filter.insert_for_trail(edit self, item: T) -> Trail fails InsertError {
+// Does what `insert` does, and adds the item's trail to the others.
+fn Filter.insert_and_record(edit self, item: T, edit trails: List<u8>) fails InsertError {
   claim if fails { identical(self, old self) } else { @has_changed_by(1, item, old self) }
   claim if succeeds { identical(self, (old self).with_item(item)) }
   claim if fails reason { (old self).with_item(item) fails reason }
-  claim if succeeds { @stored.came_from(old @stored, result) }
+  claim every start: Table {
+    if (old @stored).leads_back_to(start, old trails) { @stored.leads_back_to(start, trails) }
+  }
 
-  @stored.insert(@hash(item))
+  @stored.insert(@hash(item)).append_to(edit trails)
 }
 
 // Removes one copy of the item, or returns false if it's certainly absent.

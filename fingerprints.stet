@@ -50,8 +50,28 @@ pub type Trail {
   last_offset: Offset = 0,
 }
 
-// The most memory that a trail takes in a list.
-pub const trail_bytes = 32
+pub const trail_bytes = 18
+
+// Trails are kept as bytes, so that their memory can later hold a copy of the table.
+pub fn Trail.append_to(self, edit trails: List<u8>) {
+  claim trails.size == old trails.size + trail_bytes and trails[..old trails.size] == old trails
+  claim last_trail(trails) == self
+
+  trails.put_le64(u64(@room))
+  trails.put_le64(@choices)
+  trails.push(u8(@evictions))
+  trails.push(u8(@last_offset))
+}
+
+fn last_trail(trails: [u8]) -> Trail? {
+  at = try Size.of(trails.size - trail_bytes)
+  Trail {
+    room: try Size.of(trails.load_le64(at)),
+    choices: trails.load_le64(at + 8),
+    evictions: try EvictionCount.of(trails[at + 16]),
+    last_offset: try Offset.of(trails[at + 17]),
+  }
+}
 
 // The number of buckets is even, which `other_bucket` relies on.
 pub type Table { buckets: Buckets, pub readonly seed: u64, pub readonly size: Size }
@@ -77,6 +97,15 @@ pub fn Table.unpack(shape: Shape, seed: u64, packed: [u8]) -> Table {
   var size = 0
   for slot in 0..buckets.slot_count() { size += Int(buckets.get(slot) != vacant) }
   Table { buckets, seed, size }
+}
+
+// Allocates nothing if `memory` has room for `size_in_bytes()`.
+pub fn Table.copy_into(self, take memory: List<u8>) -> Table {
+  claim identical(result, self)
+
+  buckets = Buckets.unpack(@buckets.count, @buckets.width, @packed(), memory)
+  proof same_packed_is_same_buckets(buckets, @buckets)
+  Table { buckets, seed: @seed, size: @size }
 }
 
 pub fn Table.size_in_bytes(self) -> Int { @buckets.size_in_bytes() }
@@ -132,22 +161,31 @@ pub fn Table.insert(edit self, hash: u64) -> Trail fails InsertError {
   trail
 }
 
-// Undoes the latest insertion that still stands, given its trail. Unlike a removal, that also moves
-// back every fingerprint that it evicted.
+// Undoes the latest insertions, given their trails. Unlike removals, that also moves back every
+// fingerprint that they evicted.
 //
-// Careful: this has to accept any trail, even another table's. Generic code calls it, so each
-// user's release would have to prove a `require` or a `proved require` again, and some can't.
-pub fn Table.take_back(edit self, trail: Trail) {
+// Careful: this has to accept any bytes as trails. Generic code calls it, so each user's release
+// would have to prove a `require` or a `proved require` again, and some can't.
+pub fn Table.take_back(edit self, trails: [u8]) {
   claim every before: Table {
-    if (old self).came_from(before, trail) { identical(self, before) }
+    if (old self).leads_back_to(before, trails) { identical(self, before) }
   } by {
-    if (old self).came_from(before, trail) { same_slots_is_same_buckets(@buckets, before.buckets) }
+    if (old self).leads_back_to(before, trails) {
+      same_slots_is_same_buckets(@buckets, before.buckets)
+    }
   }
 
   claim terminates
 
-  if trail.room >= @buckets.slot_count() { return }
-  if pull_out(edit @buckets, trail).fingerprint != vacant { @size -= 1 }
+  var left = trails
+  while last_trail(left) is some(trail) and trail.room < @buckets.slot_count() {
+    decreases left.size
+    invariant @has_settings_of(old self) and @size == occupied_slots(@buckets)
+    invariant @slots_without(left) == (old self).slots_without(trails)
+
+    if pull_out(edit @buckets, trail).fingerprint != vacant { @size -= 1 }
+    left = left[..left.size - trail_bytes]
+  }
 }
 
 // Removes one copy of the hash's fingerprint, and returns whether there was one.
@@ -360,6 +398,15 @@ pub spec fn Table.came_from(self, before: Table, trail: Trail) -> Bool {
     and @size == before.size + 1
     and trail.room < @buckets.slot_count()
     and rewound(@buckets.count, @buckets.slots(), trail).slots == before.buckets.slots()
+}
+
+// Whether following each of the trails backwards, latest first, leads from this table to `before`.
+pub spec fn Table.leads_back_to(self, before: Table, trails: [u8]) -> Bool {
+  @has_settings_of(before) and @slots_without(trails) == before.buckets.slots()
+}
+
+spec fn Table.slots_without(self, trails: [u8]) -> [u64] {
+  all_rewound(@buckets.count, @buckets.slots(), trails)
 }
 
 pub spec fn Table.has_settings_of(self, other: Table) -> Bool {

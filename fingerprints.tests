@@ -98,6 +98,12 @@ test "a crowded table keeps every copy, and a refusal changes no byte" (seed: u6
   expect filter == Table.new(filter.buckets.count, width, seed)
 }
 
+fn bytes_of(trails: [Trail]) -> List<u8> {
+  var bytes = List<u8>()
+  for trail in trails { trail.append_to(edit bytes) }
+  bytes
+}
+
 // The table is overfilled, so there are trails of every length, with refusals among them.
 test "taking back each insertion, latest first, restores every byte" (seed: u64, width: Width) {
   var filter = Table.new(each(2, 16, 64), width, seed), history = List<(Table, Trail)>()
@@ -108,8 +114,12 @@ test "taking back each insertion, latest first, restores every byte" (seed: u64,
     history.push((before, trail))
   }
 
+  var all_at_once = copy filter
+  all_at_once.take_back(bytes_of(history.map(((_, trail)) => trail)))
+  expect all_at_once == Table.new(filter.buckets.count, width, seed)
+
   for (before, trail) in reverse history {
-    filter.take_back(trail)
+    filter.take_back(bytes_of([trail]))
     expect filter == before
   }
 }
@@ -119,7 +129,7 @@ test "the longest chain of evictions is taken back too" {
   before = filter
   for hash in 1000..5000 {
     trail = filter.insert(u64(hash)) catch _ { continue }
-    filter.take_back(trail)
+    filter.take_back(bytes_of([trail]))
     expect filter == before
     longest = max(longest, trail.evictions)
   }
@@ -129,6 +139,6 @@ test "the longest chain of evictions is taken back too" {
 
 test "a trail from another table leaves the size exact" (trail: Trail) {
   var filter = filled(16, 12, seed: 1)
-  filter.take_back(Trail { ..trail, room: trail.room % 70 })
+  filter.take_back(bytes_of([Trail { ..trail, room: trail.room % 70 }]))
   expect filter == Table.unpack(filter.shape(), filter.seed, filter.packed())
 }

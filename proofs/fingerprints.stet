@@ -116,3 +116,15 @@ spec fn rewound(count: BucketCount, slots: [u64], trail: Trail) -> Rewound {
     entry: Entry { bucket, fingerprint: later.slots[slot] },
   }
 }
+
+// What `take_back` does to the slots.
+spec fn all_rewound(count: BucketCount, slots: [u64], trails: [u8]) -> [u64] {
+  require count % 2 == 0, slots.size == count * slots_per_bucket
+  decreases trails.size
+
+  if last_trail(trails) is some(trail) and trail.room < slots.size {
+    all_rewound(count, rewound(count, slots, trail).slots, trails[..trails.size - trail_bytes])
+  } else {
+    slots
+  }
+}

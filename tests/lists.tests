@@ -114,6 +114,17 @@ test "a list does what single insertions do, or else nothing" (seed: u64) {
   expect refusals > 0
 }
 
+// The table takes 13 KB, so it's copied once 25 items have gone in. Most of them evict others.
+test "a long list leaves no trace, whether it's refused before or after the table is copied" {
+  var filter = holding(first_numbers(9900) + List.filled(8, -1), capacity: 10_000)
+  before = filter.save(sample)
+  for position in 0..60 {
+    items = List.filled_by(1000, at => if at == position { -1 } else { 10_000 + at })
+    expect filter.insert_all(items) fails InsertAllError { position, reason: :too_many_copies }
+    expect filter.save(sample) == before
+  }
+}
+
 fn hash_all_but_13(number: Int) -> u64 {
   if number == 13 { panic("13 was tried") }
   u64.wrap(number)
@@ -150,7 +161,7 @@ test "a list may hold records, or borrowed bytes or names" {
 // The table takes 26 KB, so it's copied for the last two lists. Nine -1s refuse each list.
 test "a list takes at most 32 bytes an item, and never more than a copy of the table" {
   var filter = holding([], capacity: 20_000)
-  items = first_numbers(each(0, 10, 800, 850, 20_000))
+  items = first_numbers(each(0, 10, 800, 850, 1450, 1500, 20_000))
   refused = items + List.filled(9, -1)
   for_refusing = sim.bytes_allocated(() => { expect filter.insert_all(refused) fails })
   for_taking = sim.bytes_allocated(() => { expect filter.insert_all(items) succeeds })
