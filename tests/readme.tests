@@ -1,6 +1,7 @@
 // What README.md gives people to copy or to rely on.
 
 import cuckoo { Filter }
+import unicode
 import ./samples { hash_name }
 
 const readme: [u8] = embed "../README.md"
@@ -33,4 +34,25 @@ test "the example's sample shows a hash that has come to lower the case or trim 
 
   loaded = Filter<Str>.load(bytes, hash_name, sample)
   expect herons().all(name => loaded.may_contain(name))
+}
+
+fn tidied_forms(name: Str) -> List<Text> {
+  [
+    name.lower_ascii(),
+    name.upper_ascii(),
+    unicode.lower(name),
+    unicode.upper(name),
+    name.trim(),
+    name.trim_start(),
+    name.trim_end(),
+    name.replace(" ", ""),
+    unicode.nfd(name),
+    unicode.name_key(name),
+  ]
+}
+
+test "the example's sample tells apart all the usual ways to tidy a name before it's hashed" {
+  sample = example_sample()
+  hashes = tidied_forms(sample).map(form => hash_name(form)) + [hash_name(sample)]
+  expect Set.of(hashes).size == hashes.size
 }
