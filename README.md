@@ -73,13 +73,16 @@ import xxh
 
 fn hash_name(name: Str) -> u64 { xxh.xxh64(name) }
 
+// Its capitals, small letters, outer spaces and accents help to show if `hash_name` has changed.
+const sample = " Émile the Héron "
+
 fn main() {
   var seen = Filter<Str>.new(hash_name, capacity: 1000, false_positive_rate: 0.01, seed: 7)
   seen.insert("heron")
-  io.save("seen.filter", seen.save(sample: "probe"))
+  io.save("seen.filter", seen.save(sample))
 
   // At the next start. If this fails, build the filter again from your items.
-  loaded = Filter<Str>.load(io.read("seen.filter"), hash_name, sample: "probe")
+  loaded = Filter<Str>.load(io.read("seen.filter"), hash_name, sample)
   Console.print("{loaded.may_contain("heron")} {loaded.may_contain("otter")}")  // true false
 }
 ```
@@ -94,7 +97,7 @@ A load is refused with the first of these that applies.
 | `:different_hash` | The sample's hash isn't the saved one. |
 
 - **Load with the hash function that you saved with,** since another would deny stored items. So keep a keyed hash's key from one start to the next. The function can't be saved, so its hash of a sample item stands for it. Give the same sample both times. It needn't be in the filter, and isn't inserted.
-- **Two functions that agree on the sample can't be told apart.** Choose a sample that's like your real items, and not 0 or an empty text, on which different functions often agree.
+- **Two functions that agree on the sample can't be told apart.** Choose a sample that's like your real items, and not 0 or an empty text, on which different functions often agree. For text, give it capitals and small letters, a space at each end and a letter outside ASCII, as the example does. A later hash that changes the case, trims spaces or treats accents differently could agree with the old one on a plain word. The load would then succeed, and your items would be denied.
 - **A checksum can't detect forgery.** Any bytes are safe to load, and whatever sizes they state, loading takes little more memory than their own length. But whoever can write them can make a filter that denies your items, or reports all others. If that matters, authenticate the bytes, as with an HMAC.
 
 ### The saved bytes
