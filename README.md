@@ -34,7 +34,8 @@ demo/main.stet tracks network connections as they open and close. Build it with 
 
 ## Using it well
 - **Remove only what you inserted, and no more often than you inserted it.** Otherwise you may take another item's fingerprint, and that item is then denied. A true from `may_contain` isn't enough, and an insertion that failed doesn't count.
-- **The rate is an average,** for a good 64-bit hash and a load within capacity. Past the capacity it grows in step with `size()`, and a small filter can take many times its capacity, so don't wait for a refusal to tell you. An integer that's its own hash usually does as well, but not always: multiples of 2^30 + 1 got 3.8% where 3% was asked for. Items with equal hashes always look alike, so a 32-bit hash adds `size / 2^32` to it. If an attacker chooses the items, use a keyed hash such as `siphash`. The seed only chooses evictions.
+- **The rate is an average,** for a good 64-bit hash and a load within capacity. Past the capacity it grows in step with `size()`, and a small filter can take many times its capacity, so don't wait for a refusal to tell you. Items with equal hashes always look alike, so a 32-bit hash adds `size / 2^32` to it. If an attacker chooses the items, use a keyed hash such as `siphash`. The seed only chooses evictions.
+- **Use a good hash for integers too,** such as `xxh.xxh64(u64.wrap(n).le_bytes())`. As their own hashes, 500,000 multiples of 2^30 + 1 got 3.0% false positives where 0.75% was asked for. That's four times the rate, and it's no upper limit: other keys or settings may do worse. With good hashes, the same keys got 0.74% to 0.77%.
 - **The capacity is for distinct items.** An item fits at most 8 times, and its copies all compete for two buckets. So repeats crowd a filter sooner. With a capacity of a million, the first refusal came after 1,019,000 insertions of distinct items, 907,000 when every item was inserted twice, 635,000 for three times, and 30,000 for five. At seven times it can come after a few hundred. Such a refusal is usually `:crowded`, even though the filter is nearly empty.
 
 ## Inserting a list

@@ -2,7 +2,8 @@
 
 import cuckoo { Filter }
 import unicode
-import ./samples { hash_name }
+import xxh
+import ./samples { hash_name, hash_number }
 
 const readme: [u8] = embed "../README.md"
 
@@ -55,4 +56,22 @@ test "the example's sample tells apart all the usual ways to tidy a name before 
   sample = example_sample()
   hashes = tidied_forms(sample).map(form => hash_name(form)) + [hash_name(sample)]
   expect Set.of(hashes).size == hashes.size
+}
+
+fn hash_well(number: Int) -> u64 { xxh.xxh64(u64.wrap(number).le_bytes()) }
+
+// Stores 500,000 multiples of 2^30 + 1, and counts how many of the next 500,000 are reported.
+fn false_positives_of_multiples(take hash: fn(Int) -> u64) -> Int {
+  stride = (1 << 30) + 1
+  var filter = Filter<Int>.new(hash, capacity: 500_000, false_positive_rate: 0.0075, seed: 7)
+  for n in 0..500_000 { filter.insert(n * stride) }
+  var count = 0
+  for n in 500_000..1_000_000 { count += Int(filter.may_contain(n * stride)) }
+  count
+}
+
+test "integers that are their own hashes can get four times the rate, where a good hash doesn't" {
+  set_time_limit(120s)
+  expect false_positives_of_multiples(hash_number) == 14_873
+  expect false_positives_of_multiples(hash_well) == 3698
 }
