@@ -1,7 +1,7 @@
 # Notes
 
 ## Open questions about the spec
-None.
+- Does rule 12 cover a caller that claims `never allocates`? It's taken not to. A single insertion allocates nothing, but a list needs memory for undoing it, to keep rule 3.
 
 ## Rules that must always hold
 1. An item that I stored is never denied, as long as I remove only what I inserted, and no more often than I inserted it.

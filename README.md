@@ -62,7 +62,8 @@ fn main() {
 ```
 
 - **A list goes in whole or not at all.** It fails at the first item that can't be stored, and tries none after it. The error's `position` is that item's, counted from 0, and its `reason` is `:crowded` or `:too_many_copies`. The filter is then exactly as it was, so don't remove the items before that position. To keep them, insert `items[..refusal.position]`, which will succeed if the filter hasn't changed since.
-- **Its time goes by the list's length,** and not by the table's size, even if it's refused. So does the memory for undoing it, which is at most 32 bytes an item, and never more than `size_in_bytes()`.
+- **Its time goes by the items that it tries,** and not by the table's size. So a refusal takes time in step with its position, however much of the list follows.
+- **The memory for undoing it** is at most 32 bytes for each item in the list, and never more than `size_in_bytes()`.
 
 ## Saving and loading
 The package touches no files. `save` gives you bytes, and `load` takes them back.
@@ -163,13 +164,14 @@ These hold for every hash, seed and table size, down to the table's packed bytes
 - The false-positive rate, within capacity and past it, the memory that's used, and which rates are refused as too low.
 - That every bit of the seed affects evictions, that the same seed repeats them, and that it doesn't change which items are false positives.
 - That a refused insertion is refused the same way if you try it again.
-- A list's time (test/lists.stet) and memory, the words of its error, and that no item after the refused one is hashed.
+- That a program which can be released with single insertions can be released with a list. slow/releases.sh tries hashes that can overflow, `must not panic`, `must terminate` and a user's own claims. It takes minutes, so run it by hand after changing the code or its claims.
+- A list's time (test/lists.stet and test/refused_lists.stet) and memory, the words of its error, and that no item after the refused one is hashed.
 - That the saved table, read as described above, gives the filter's answers, and that filters which version 1 saved still load and answer alike (tests/version_1.tests). Running those tests as JavaScript and Wasm, by hand, gave the same bytes.
 - That bytes with a right checksum whose parts disagree are refused as `:damaged`, and not for another reason.
 - The memory that saving and loading take, and that a second run loads ten million items from a file (test/restart.stet).
 
 ## Design and speed
-A bucket has four fingerprints of 8 to 57 bits, packed with no gaps. The table is at most 95% full at capacity, and isn't rounded up to a power of two. An insertion tries up to 250 evictions. Only `new`, `save`, `load` and `insert_all` allocate. To undo a refused list, `insert_all` keeps a short trail for each item, from which its evictions can be followed backwards, or a copy of the table if that's smaller.
+A bucket has four fingerprints of 8 to 57 bits, packed with no gaps. The table is at most 95% full at capacity, and isn't rounded up to a power of two. An insertion tries up to 250 evictions. Only `new`, `save`, `load` and `insert_all` allocate. To undo a refused list, `insert_all` keeps a short trail for each item, from which its evictions can be followed backwards. If a copy of the table would be smaller than a list's trails, it first tries one item for each 512 bytes of the table. If those go in, it takes them back, copies the table into the same memory, and starts again.
 
 These are rough times for a call, on one core at a rate of 1%, with integers as their own hashes. To measure your machine, build bench/main.stet and give it a capacity.
 
