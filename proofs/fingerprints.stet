@@ -122,6 +122,7 @@ spec fn all_rewound(count: BucketCount, slots: [u64], trails: [u8]) -> [u64] {
   require count % 2 == 0, slots.size == count * slots_per_bucket
   decreases trails.size
 
+  if trails.size > Size.max_items() { return slots }  // No real list is this long.
   if last_trail(trails) is some(trail) and trail.room < slots.size {
     all_rewound(count, rewound(count, slots, trail).slots, trails[..trails.size - trail_bytes])
   } else {
