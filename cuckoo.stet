@@ -10,7 +10,7 @@ pub module
 
 must not panic
 
-import ./fingerprints { Table, trail_bytes }
+import ./fingerprints { Table, Trail, trail_bytes }
 import ./saved
 import ./sizing
 
@@ -77,8 +77,6 @@ pub fn Filter.insert(edit self, item: T) fails InsertError {
   claim if fails { identical(self, old self) } else { @has_changed_by(1, item, old self) }
   claim (fails :too_many_copies) == ((old self).copies(item) == 8)
   claim if (old self).has_vacancy_for(item) { succeeds }
-  claim if succeeds { identical(self, (old self).with_item(item)) }
-  claim if fails reason { (old self).with_item(item) fails reason }
   claim terminates
 
   _ = @stored.insert(@hash(item))
@@ -95,7 +93,7 @@ pub fn Filter.insert_all(edit self, items: [T]) fails InsertAllError {
   claim if succeeds { identical(self, (old self).one_at_a_time(items)) }
   claim if fails refusal { (old self).refuses(items, refusal) }
   claim if succeeds {
-    every item in items { @copies(item) > 0 }
+    every item in items { @can_hash(item) and @copies(item) > 0 }
   }
 
   claim if items.is_empty() { succeeds }
@@ -124,10 +122,13 @@ fn Filter.insert_with_backup(edit self, items: [T], take memory: List<u8>) fails
     invariant @has_gained(items[..position], old self)
     invariant identical(self, (old self).one_at_a_time(items[..position]))
 
-    @insert(item) catch reason {
+    spec earlier = self
+    _ = @insert_listed(item) catch reason {
       @stored = backup
       fail InsertAllError { position, reason }
     }
+
+    proof @gains_add_up(earlier, old self, items, position)
   }
 }
 
@@ -144,23 +145,25 @@ fn Filter.insert_with_trails(edit self, items: [T], edit trails: List<u8>) fails
     invariant identical(self, (old self).one_at_a_time(items[..position]))
     invariant @stored.leads_back_to(old @stored, trails)
 
-    @insert_and_record(item, edit trails) catch reason {
+    spec earlier = self
+    @insert_listed(item).append_to(edit trails) catch reason {
       @stored.take_back(trails)
       fail InsertAllError { position, reason }
     }
+
+    proof @gains_add_up(earlier, old self, items, position)
   }
 }
 
-// Does what `insert` does, and adds the item's trail to the others.
-fn Filter.insert_and_record(edit self, item: T, edit trails: List<u8>) fails InsertError {
-  claim if fails { identical(self, old self) } else { @has_changed_by(1, item, old self) }
+// Does what `insert` does, and returns the trail. It has the claims that a list's proof needs,
+// which would burden every user's proof if `insert` had them.
+fn Filter.insert_listed(edit self, item: T) -> Trail fails InsertError {
+  claim if fails { identical(self, old self) } else { @has_taken(item, old self) }
   claim if succeeds { identical(self, (old self).with_item(item)) }
   claim if fails reason { (old self).with_item(item) fails reason }
-  claim every start: Table {
-    if (old @stored).leads_back_to(start, old trails) { @stored.leads_back_to(start, trails) }
-  }
+  claim if succeeds { @stored.came_from(old @stored, result) }
 
-  @stored.insert(@hash(item)).append_to(edit trails)
+  @stored.insert(@hash(item))
 }
 
 // Removes one copy of the item, or returns false if it's certainly absent.
@@ -228,18 +231,13 @@ pub spec fn Filter.copies(self, item: T) -> Int { @stored.copies(@hash(item)) }
 pub spec fn Filter.confuses(self, a: T, b: T) -> Bool {
   claim if identical(a, b) { result }
 
-  @stored.confuses(@hash_of(a), @hash_of(b))
+  @stored.confuses(@hash(a), @hash(b))
 }
 
-// The item's hash, or 0 if the user's function would panic on it, as one that overflows does. A
-// definition that goes over a list needs this, or it can't be used with such a function at all.
-spec fn Filter.hash_of(self, item: T) -> u64 {
-  has_hash = @call_hash(item) returns _
-  if has_hash { @call_hash(item) } else { 0 }
+// The same, of a hash and an item.
+pub spec fn Filter.confuses_hash(self, hash: u64, item: T) -> Bool {
+  @stored.confuses(hash, @hash_of(item))
 }
-
-// A proof can only ask whether a named function returns, and not a stored one.
-fn Filter.call_hash(self, item: T) -> u64 { @hash(item) }
 
 // Whether one of the item's two buckets has an empty slot.
 pub spec fn Filter.has_vacancy_for(self, item: T) -> Bool { @stored.has_vacancy_for(@hash(item)) }
@@ -261,9 +259,20 @@ pub spec fn Filter.has_changed_by(self, change: Int, item: T, before: Filter<T>)
 // else that a lookup can see.
 pub spec fn Filter.has_gained(self, items: [T], before: Filter<T>) -> Bool {
   opaque
-  @size() == before.size() + items.size and @has_settings_of(before) and every other: T {
-    @copies(other) == before.copies(other) + items.count(item => before.confuses(other, item))
-  }
+  @size() == before.size() + items.size
+    and @has_settings_of(before)
+    and items.all(item => before.can_hash(item))
+    and every hash: u64 {
+      @stored.copies(hash)
+        == before.stored.copies(hash) + items.count(item => before.confuses_hash(hash, item))
+    }
+}
+
+// Whether the filter is `before` with the item inserted, in the terms that a list's proof needs.
+spec fn Filter.has_taken(self, item: T, before: Filter<T>) -> Bool {
+  before.can_hash(item)
+    and @has_settings_of(before)
+    and @stored.has_changed_by(1, before.hash_of(item), before.stored)
 }
 
 // The filter that single insertions of the items give, if they all succeed.
@@ -281,7 +290,7 @@ pub spec fn Filter.refuses(self, items: [T], refusal: InsertAllError) -> Bool {
     and filter.with_item(items[refusal.position]) fails refusal.reason
 }
 
-// The filter that a single insertion gives, as `insert` claims.
+// The filter that a single insertion gives, as proved.stet shows.
 pub spec fn Filter.with_item(self, item: T) -> Filter<T> fails InsertError {
   @with_hash(@hash_of(item))
 }
@@ -291,6 +300,19 @@ fn Filter.with_hash(self, hash: u64) -> Filter<T> fails InsertError {
   _ = filter.stored.insert(hash)
   filter
 }
+
+// The item's hash, or 0 if the user's function would panic on it, as one that overflows does. A
+// definition that goes over a list needs this, or it can't be used with such a function at all.
+pub spec fn Filter.hash_of(self, item: T) -> u64 {
+  if @can_hash(item) { Hasher { hash: @hash }.call(item) } else { 0 }
+}
+
+pub spec fn Filter.can_hash(self, item: T) -> Bool { Hasher { hash: @hash }.call(item) returns _ }
+
+// A proof can only ask whether a named function returns, and not a stored one.
+data Hasher<T> { hash: fn(T) -> u64 }
+
+fn Hasher.call(self, item: T) -> u64 { @hash(item) }
 
 pub spec fn Filter.has_settings_of(self, other: Filter<T>) -> Bool {
   identical(@hash, other.hash)
@@ -303,6 +325,17 @@ pub spec fn Filter.hash_function(self) -> fn(T) -> u64 { @hash }
 // Whether the bytes hold the filter and its hash of the sample, laid out as README.md says.
 pub spec fn Filter.is_saved_as(self, bytes: [u8], sample: T) -> Bool {
   saved.is_saved_form(bytes, @capacity, @stored, @hash(sample))
+}
+
+proof fn Filter.gains_add_up(self, earlier: Filter<T>, start: Filter<T>, items: [T], at: Int) {
+  require 0 <= at < items.size
+  require earlier.has_gained(items[..at], start), @has_taken(items[at], earlier)
+  claim @has_gained(items[..at + 1], start)
+
+  unfold earlier.has_gained(items[..at], start)
+  unfold @has_gained(items[..at + 1], start)
+  prove earlier.hash_of(items[at]) == start.hash_of(items[at])
+  prove every a: u64, b: u64 { earlier.stored.confuses(a, b) == start.stored.confuses(a, b) }
 }
 
 internal proof fn Filter.saves_one_way(self, a: [u8], b: [u8], sample: T) {

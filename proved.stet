@@ -67,8 +67,22 @@ proof fn list_adds_its_copies(
   claim every item: Int {
     after.copies(item) == (stored + items).count(each_one => start.confuses(item, each_one))
   } by {
-    prove items.count(each_one => before.confuses(item, each_one))
-      == items.count(each_one => start.confuses(item, each_one))
+    unfold after.has_gained(items, before)
+    prove before.can_hash(item)
+    hash_counts_as_its_item(start, before, items, item)
+  }
+}
+
+proof fn hash_counts_as_its_item(start: Filter<Int>, before: Filter<Int>, items: [Int], item: Int) {
+  require before.has_settings_of(start)
+  decreases items.size
+  claim items.count(each_one => before.confuses_hash(before.hash_of(item), each_one))
+    == items.count(each_one => start.confuses(item, each_one))
+
+  if items.size > 0 {
+    last = items[items.size - 1]
+    hash_counts_as_its_item(start, before, items[..items.size - 1], item)
+    prove before.confuses_hash(before.hash_of(item), last) == start.confuses(item, last)
   }
 }
 
@@ -88,6 +102,14 @@ pub fn a_new_filter_takes_any_item(
   was_absent = not filter.may_contain(item)
   filter.insert(item)
   was_absent and filter.may_contain(item) and filter.remove(item) and not filter.may_contain(item)
+}
+
+// `insert_all` claims to do what `with_item` does for each item, and that's what `insert` does.
+pub fn with_item_is_an_insertion(edit filter: Filter<Int>, item: Int) {
+  claim if succeeds { identical(filter, (old filter).with_item(item)) }
+  claim if fails reason { (old filter).with_item(item) fails reason }
+
+  filter.insert(item)
 }
 
 // Any filter at all comes back the same in every byte, so all later calls have the same results.
