@@ -3,10 +3,9 @@
 // item was refused or denied, there were too many false positives, or the filter didn't load.
 
 import cuckoo { Filter }
+import ../tests/helpers { empty_filter, first_numbers, hash_number }
 
 const rates = [0.03, 0.01, 0.001, 0.000_001]
-
-fn hash_number(number: Int) -> u64 { u64.wrap(number) }
 
 // Calls `call` on each number, and returns how many of the calls returned true.
 inline fn timed_count(label: Str, from: Int, to: Int, call: fn(Int) -> Bool) -> Int {
@@ -26,7 +25,7 @@ fn print_time(label: Str, time: Duration, items: Int, outcome: Str) {
 fn timed_lists(label: Str, items: [Int], length: Int, rate: F64) -> Bool {
   require length >= 1
 
-  var filter = Filter<Int>.new(hash_number, items.size, rate, seed: 1)
+  var filter = empty_filter(items.size, rate, seed: 1)
   start = Clock.monotonic()
   for list in items.chunks(length) {
     filter.insert_all(list) catch _ { return false }
@@ -55,7 +54,7 @@ fn timed_reload(filter: Filter<Int>) -> Bool {
 fn most_false_positives(expected: F64) -> F64 { expected + 6.0 * expected.sqrt() + 12.0 }
 
 fn keeps_promises(capacity: Int, rate: F64, limit_for: fn(F64) -> F64) -> Bool {
-  var filter = Filter<Int>.new(hash_number, capacity, rate, seed: 1)
+  var filter = empty_filter(capacity, rate, seed: 1)
   bits = 8.0 * F64(filter.size_in_bytes()) / F64(capacity)
   Console.print(
     "{capacity.with_commas()} items at a rate of {rate}, in {bits.to_fixed(1)} bits each"
@@ -72,7 +71,7 @@ fn keeps_promises(capacity: Int, rate: F64, limit_for: fn(F64) -> F64) -> Bool {
   is_reloaded = timed_reload(filter)
   removed = timed_count("remove", 0, capacity, n => filter.remove(n))
 
-  items = List.filled_by(capacity, n => n)
+  items = first_numbers(capacity)
   takes_short_lists = timed_lists("lists of ten", items, 10, rate)
   takes_one_list = timed_lists("one list", items, capacity, rate)
 

@@ -1,28 +1,18 @@
 // A network monitor keeps its filter at capacity while millions of connections close and open.
 // Every insertion then meets a nearly full table, which the evictions before it have rearranged.
 
-import cuckoo { Filter }
 import random
+import ../tests/helpers { allowing_for_chance, false_positives_of, first_numbers, holding }
 
 const replacements = 3_000_000
 const strangers = 1_000_000
 
-fn hash_number(number: Int) -> u64 { u64.wrap(number) }
-
 type Broken = denied | wrong_size | too_many_false_positives(Int) | left_behind
-
-// Connections are numbered from 0, so a negative number was never stored.
-fn false_positives_of(filter: Filter<Int>) -> Int {
-  var count = 0
-  for n in 1..=strangers { count += Int(filter.may_contain(-n)) }
-  count
-}
 
 // Fails if an insertion is refused, or another promise is broken.
 fn churn(capacity: Int, rate: F64) {
-  var filter = Filter<Int>.new(hash_number, capacity, rate, seed: 1), rng = random.new(2)
-  var open = List.filled_by(capacity, n => n)
-  for n in open { filter.insert(n) }
+  var open = first_numbers(capacity)
+  var filter = holding(open, capacity, rate, seed: 1), rng = random.new(2)
 
   for n in capacity..capacity + replacements {
     at = rng.below(capacity)
@@ -34,10 +24,8 @@ fn churn(capacity: Int, rate: F64) {
   if filter.size() != capacity { fail Broken.wrong_size }
   if not open.all(n => filter.may_contain(n)) { fail Broken.denied }
 
-  // Chance moves the count by about its square root.
-  allowed = rate * F64(strangers)
-  false_positives = false_positives_of(filter)
-  if F64(false_positives) > allowed + 3.0 * allowed.sqrt() {
+  false_positives = false_positives_of(filter, strangers)
+  if F64(false_positives) > allowing_for_chance(rate * F64(strangers)) {
     fail Broken.too_many_false_positives(false_positives)
   }
 
@@ -45,7 +33,7 @@ fn churn(capacity: Int, rate: F64) {
     if not filter.remove(n) { fail Broken.denied }
   }
 
-  if filter.size() != 0 or false_positives_of(filter) != 0 { fail Broken.left_behind }
+  if filter.size() != 0 or false_positives_of(filter, strangers) != 0 { fail Broken.left_behind }
 }
 
 fn main() {

@@ -3,17 +3,11 @@
 // that would take many minutes.
 
 import cuckoo { Filter }
+import ../tests/helpers { empty_filter, first_numbers, holding, sample }
 
 const capacity = 10_000_000
-const sample = 12_345
-
-fn hash_number(number: Int) -> u64 { u64.wrap(number) }
 
 type Broken = short_lists_differ | one_list_differs | wrong_answer | refusal_left_a_trace | too_slow
-
-fn empty_filter() -> Filter<Int> {
-  Filter<Int>.new(hash_number, capacity, false_positive_rate: 0.01, seed: 7)
-}
 
 fn is_refused_at(edit filter: Filter<Int>, items: [Int], position: Int) -> Bool {
   filter.insert_all(items) catch refusal { return refusal.position == position }
@@ -21,20 +15,18 @@ fn is_refused_at(edit filter: Filter<Int>, items: [Int], position: Int) -> Bool 
 }
 
 fn main() {
-  items = List.filled_by(capacity, n => n)
+  items = first_numbers(capacity)
   start = Clock.monotonic()
-  var one_at_a_time = empty_filter()
-  for item in items { one_at_a_time.insert(item) }
-  expected = one_at_a_time.save(sample)
+  expected = holding(items, capacity).save(sample)
 
   // This is generous, so that a busy machine doesn't fail.
   deadline = Clock.monotonic() + (Clock.monotonic() - start) * 50
 
-  var one_list = empty_filter()
+  var one_list = empty_filter(capacity)
   one_list.insert_all(items)
   if one_list.save(sample) != expected { fail Broken.one_list_differs }
 
-  var filter = empty_filter()
+  var filter = empty_filter(capacity)
   for list in items.chunks(10) {
     filter.insert_all(list)
     if Clock.monotonic() > deadline { fail Broken.too_slow }

@@ -2,28 +2,19 @@
 // first refuses an item: by about 0.2% of its slots for each factor of ten. No test can fill the
 // largest tables, so this checks that a smaller one has enough room to spare for them.
 
-import cuckoo { Filter }
+import ../tests/helpers { overfilled }
 
 const capacity = 1_000_000
 
 // A filter that had only 0.7% to spare here was refusing items within a capacity of 30 million.
 const least_room = 1_012_000
 
-fn hash_number(number: Int) -> u64 { u64.wrap(number) }
-
-fn size_at_first_refusal(rate: F64) -> Int {
-  var filter = Filter<Int>.new(hash_number, capacity, rate, seed: 1)
-  loop {
-    filter.insert(filter.size()) catch _ { return filter.size() }
-  }
-}
-
 data TooLittleRoom { size: Int }
 
 fn main() {
   // These take the narrowest fingerprints, ordinary ones, and ones that are compared singly.
   for rate in [0.03, 0.001, 0.000_01] {
-    size = size_at_first_refusal(rate)
+    size = overfilled(capacity, rate, seed: 1).size()
     Console.print("at a rate of {rate}, the first refusal came after {size} items")
     if size < least_room { fail TooLittleRoom { size } }
   }

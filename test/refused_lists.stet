@@ -2,22 +2,11 @@
 // items that were tried. The limits on time are generous, so that a busy machine doesn't fail.
 
 import cuckoo { Filter, InsertAllError }
-
-const sample = 12_345
-
-fn hash_number(number: Int) -> u64 { u64.wrap(number) }
+import ../tests/helpers { empty_filter, first_numbers, holding, sample }
 
 type Broken = wrong_answer | refusal_left_a_trace | lists_differ | too_slow(Text)
 
-fn empty_filter(capacity: Int) -> Filter<Int> {
-  Filter<Int>.new(hash_number, capacity, false_positive_rate: 0.01, seed: 7)
-}
-
-fn full_of_zeros(capacity: Int) -> Filter<Int> {
-  var filter = empty_filter(capacity)
-  for _ in 0..8 { filter.insert(0) }
-  filter
-}
+fn full_of_zeros(capacity: Int) -> Filter<Int> { holding(List.filled(8, 0), capacity) }
 
 fn have_refused(edit filter: Filter<Int>, items: [Int], position: Size) {
   filter.insert_all(items) catch refusal {
@@ -29,7 +18,7 @@ fn have_refused(edit filter: Filter<Int>, items: [Int], position: Size) {
 
 fn refuse_at_the_start() {
   var filter = full_of_zeros(10_000_000)
-  items = List.filled_by(1_000_000, n => n)
+  items = first_numbers(1_000_000)
   deadline = Clock.monotonic() + 1s
   for _ in 0..10_000 {
     have_refused(edit filter, items, position: 0)

@@ -5,12 +5,10 @@ import cuckoo { Filter }
 import exec
 import io
 import unix { Process }
+import ../tests/helpers { empty_filter, load, sample }
 
 const capacity = 10_000_000
 const strangers = 1_000_000
-const sample = 12_345
-
-fn hash_number(number: Int) -> u64 { u64.wrap(number) }
 
 type Broken = too_large(Int) | denied(Int) | different_answers
 
@@ -20,7 +18,7 @@ fn answers_of(filter: Filter<Int>) -> List<u8> {
 }
 
 fn first_run(folder: Path) {
-  var filter = Filter<Int>.new(hash_number, capacity, false_positive_rate: 0.01, seed: 7)
+  var filter = empty_filter(capacity)
   for n in 0..capacity { filter.insert(n) }
   bytes = filter.save(sample)
   if bytes.size > 13_158_116 { fail Broken.too_large(bytes.size) }
@@ -29,7 +27,7 @@ fn first_run(folder: Path) {
 }
 
 fn second_run(folder: Path) {
-  filter = Filter<Int>.load(io.read("{folder}/filter"), hash_number, sample)
+  filter = load(io.read("{folder}/filter"))
   for n in 0..capacity {
     if not filter.may_contain(n) { fail Broken.denied(n) }
   }

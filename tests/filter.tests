@@ -1,16 +1,8 @@
 // These see the package as its users do.
 
 import cuckoo { Filter }
-import xxh
-
-fn hash_name(name: Str) -> u64 { xxh.xxh64(name) }
-fn hash_bytes(key: [u8]) -> u64 { xxh.xxh64(key) }
-
-// As weak as a hash without collisions can be.
-fn hash_number(number: Int) -> u64 { u64.wrap(number) }
-
-fn numbers(capacity: Int, rate: F64, seed: u64 = 0) -> Filter<Int> {
-  Filter<Int>.new(hash_number, capacity, rate, seed)
+import ./helpers {
+  allowing_for_chance, empty_filter, false_positives_of, hash_bytes, hash_name, overfilled,
 }
 
 test "a name is found until its last copy is removed" {
@@ -47,63 +39,51 @@ test "the worst possible hash is refused its ninth item, and denies none" {
 
 test "a filter takes as many distinct items as its capacity" {
   capacity = each(0..300)
-  var filter = numbers(capacity, 0.03)
+  var filter = empty_filter(capacity, 0.03, seed: 0)
   for n in 0..capacity { expect filter.insert(1000 * capacity + n) succeeds }
 }
 
 test "at capacity, the false positives are within the rate, but not wastefully far" {
   rate = each(0.03, 0.01, 0.001)
-  var filter = numbers(20_000, rate), false_positives = 0
+  var filter = empty_filter(20_000, rate, seed: 0), false_positives = 0
   for n in 0..20_000 { filter.insert(n) }
   for n in 20_000..220_000 { false_positives += Int(filter.may_contain(n)) }
 
-  // Chance moves the count by about its square root.
-  allowed = rate * 200_000.0
-  expect allowed / 2.0 < F64(false_positives) < allowed + 3.0 * allowed.sqrt()
-}
-
-// Inserts 0, 1, 2 and so on, until one is refused.
-fn overfilled(capacity: Int, rate: F64) -> Filter<Int> {
-  var filter = numbers(capacity, rate)
-  loop {
-    filter.insert(filter.size()) catch _ { return filter }
-  }
+  expected = rate * 200_000.0
+  expect expected / 2.0 < F64(false_positives) < allowing_for_chance(expected)
 }
 
 // Whether it's within chance that the filter's false positives come at this rate or less.
 fn is_within_rate(filter: Filter<Int>, rate: F64) -> Bool {
-  var false_positives = 0
-  for n in 1..=100_000 { false_positives += Int(filter.may_contain(-n)) }
-  allowed = rate * 100_000.0
-  F64(false_positives) <= allowed + 3.0 * allowed.sqrt()
+  F64(false_positives_of(filter, strangers: 100_000)) <= allowing_for_chance(rate * 100_000.0)
 }
 
 test "past its capacity, a filter's rate grows no faster than its size" {
   capacity = each(1, 10, 100, 5000)
   rate = each(0.01, 0.001)
-  filter = overfilled(capacity, rate)
+  filter = overfilled(capacity, rate, seed: 0)
   expect filter.size() > capacity
   expect is_within_rate(filter, rate * F64(filter.size()) / F64(capacity))
 }
 
 test "a small filter can go far past its capacity, and so far past its rate" {
-  filter = overfilled(10, 0.001)
+  filter = overfilled(10, 0.001, seed: 0)
   expect filter.size() > 70 and not is_within_rate(filter, 0.005)
 }
 
 test "a capacity of 0 gets the narrowest fingerprints, and even those stay under 3.2%" {
-  filter = overfilled(0, each(0.5, 1e-9))
-  expect filter.size_in_bytes() == numbers(0, 0.5).size_in_bytes()
+  filter = overfilled(0, each(0.5, 1e-9), seed: 0)
+  expect filter.size_in_bytes() == empty_filter(0, 0.5).size_in_bytes()
   expect filter.size() > 50 and is_within_rate(filter, 0.032)
 }
 
 test "a million items at 1% take under 11 bits each" {
-  expect numbers(1_000_000, 0.01).size_in_bytes() * 8 < 11_000_000
+  expect empty_filter(1_000_000, 0.01).size_in_bytes() * 8 < 11_000_000
 }
 
 // A user can't see evictions, except in which items a crowded filter refuses.
 fn refused_when_overfilled(seed: u64) -> List<Int> {
-  var filter = numbers(2000, 0.01, seed), refused = List<Int>()
+  var filter = empty_filter(2000, 0.01, seed), refused = List<Int>()
   for n in 0..2150 {
     filter.insert(n) catch _ { refused.push(n) }
   }
@@ -120,7 +100,7 @@ test "the same seed refuses the same items, and every bit of it matters" {
 }
 
 test "the seed changes no answer about the same items" (seed: u64) {
-  var filter = numbers(1000, 0.03, seed), other = numbers(1000, 0.03, ~seed)
+  var filter = empty_filter(1000, 0.03, seed), other = empty_filter(1000, 0.03, ~seed)
   for n in 0..1000 {
     filter.insert(n)
     other.insert(n)
@@ -135,7 +115,7 @@ type Steps = List<Step> where it.size <= 20
 // Runs of numbers overlap, and soon overfill the filter.
 test "a filter agrees with a plain list of its items" (steps: Steps, seed: u64) {
   rate = each(0.5, 1e-15)
-  var filter = numbers(10, rate, seed), model = List<Int>()
+  var filter = empty_filter(10, rate, seed), model = List<Int>()
   for step in steps {
     match step {
       :insert_run(first, count) => for n in Int(first)..Int(first) + count % 64 {
@@ -165,7 +145,7 @@ test "a failure says what went wrong" {
   expect "{cuckoo.InsertError.too_many_copies}".contains("8 copies")
   expect "{cuckoo.SettingsError.rate_out_of_range}".contains("more than 0 and less than 1")
   expect "{cuckoo.SettingsError.rate_too_low}".contains("64-bit hash")
-  expect numbers(-1, 0.01) fails :capacity_out_of_range
+  expect empty_filter(-1, 0.01) fails :capacity_out_of_range
   expect "{cuckoo.SettingsError.capacity_out_of_range}"
     == "the capacity has to be from 0 to 17592186044416"
 }

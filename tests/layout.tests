@@ -2,7 +2,7 @@
 
 import crc
 import splitmix
-import ./samples { first_numbers, holding, sample }
+import ./helpers { empty_filter, first_numbers, holding, sample }
 
 fn slots_of(bytes: [u8]) -> List<u64> {
   width = Int(bytes.load_le32(12))
@@ -50,7 +50,7 @@ test "the saved table gives the filter's answers, read as README.md says" {
 }
 
 test "the sample isn't inserted, and only its hash is saved" {
-  filter = holding([], capacity: 10)
+  filter = empty_filter(capacity: 10)
   bytes = filter.save(sample)
   other = filter.save(54_321)
   expect slots_of(bytes).all(value => value == 0) and not filter.may_contain(sample)

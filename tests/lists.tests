@@ -4,10 +4,10 @@ import cuckoo { Filter, InsertAllError }
 import random
 import sim
 import xxh
-import ./samples { first_numbers, hash_name, holding, load, sample }
+import ./helpers { empty_filter, first_numbers, hash_bytes, hash_name, holding, load, sample }
 
 fn given_list(items: [Int], capacity: Int) -> Filter<Int> {
-  var filter = holding([], capacity)
+  var filter = empty_filter(capacity)
   filter.insert_all(items)
   filter
 }
@@ -33,7 +33,7 @@ test "one list, several lists and single items all give the same filter" {
   expect filter.size() == 1087 and items.all(n => filter.may_contain(n))
   expect filter.save(sample) == holding(items, capacity: 1000).save(sample)
 
-  var in_lists = holding([], capacity: 1000)
+  var in_lists = empty_filter(capacity: 1000)
   for list in items.chunks(each(100, 10, 1)) { in_lists.insert_all(list) }
   expect in_lists.save(sample) == filter.save(sample)
 }
@@ -141,7 +141,6 @@ test "an item after the refused one isn't even hashed" {
 data Key { table: Text, row: Int }
 
 fn hash_key(key: Key) -> u64 { xxh.xxh64("{key.table}/{key.row}") }
-fn hash_bytes(key: [u8]) -> u64 { xxh.xxh64(key) }
 
 test "a list may hold records, or borrowed bytes or names" {
   var keys = Filter<Key>.new(hash_key, 100, 0.01, seed: 7)
@@ -160,7 +159,7 @@ test "a list may hold records, or borrowed bytes or names" {
 
 // The table takes 26 KB, so it's copied for the last two lists. Nine -1s refuse each list.
 test "a list takes at most 32 bytes an item, and never more than a copy of the table" {
-  var filter = holding([], capacity: 20_000)
+  var filter = empty_filter(capacity: 20_000)
   items = first_numbers(each(0, 10, 800, 850, 1450, 1500, 20_000))
   refused = items + List.filled(9, -1)
   for_refusing = sim.bytes_allocated(() => { expect filter.insert_all(refused) fails })

@@ -3,7 +3,7 @@
 import cuckoo { Filter }
 import unicode
 import xxh
-import ./samples { hash_name, hash_number }
+import ./helpers { hash_name, hash_number }
 
 const readme: [u8] = embed "../README.md"
 

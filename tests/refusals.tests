@@ -3,9 +3,9 @@
 import crc
 import cuckoo { Filter, LoadError }
 import sim
-import ./samples { eight_fives, hash_name, hash_number, holding, load, sample }
+import ./helpers { eight_fives, empty_filter, hash_name, hash_number, load, sample }
 
-fn saved_names() -> List<u8> { samples.two_herons_and_an_otter().save("probe") }
+fn saved_names() -> List<u8> { helpers.two_herons_and_an_otter().save("probe") }
 fn load_names(bytes: [u8]) -> Filter<Str> { Filter<Str>.load(bytes, hash_name, "probe") }
 
 test "bytes without the mark aren't a saved filter" {
@@ -93,12 +93,12 @@ test "a right checksum doesn't save bytes whose parts disagree" {
   }
 
   // This table is as long as the real one, but has too few buckets for its capacity.
-  empty = holding([], capacity: 1000).save(sample)
+  empty = empty_filter(capacity: 1000).save(sample)
   expect load(forged(empty, [(:bucket_count, 140), (:width, 20)])) fails :damaged
 }
 
 test "a right checksum doesn't save a table that's too short or too long" {
-  bytes = holding([], capacity: 0).save(sample)
+  bytes = empty_filter(capacity: 0).save(sample)
   body = bytes[..bytes.size - 4]
   for size in 12..body.size { expect load(with_checksum(body[..size])) fails :damaged }
   expect load(with_checksum(body + [0])) fails :damaged
@@ -106,7 +106,7 @@ test "a right checksum doesn't save a table that's too short or too long" {
 
 test "a width that no filter has is damaged, even with a table to match" {
   (capacity, bucket_count, width) = each((1, 18, 0), (1, 18, 7), (1, 18, 58), (0, 16, 9))
-  header = holding([], capacity).save(sample)[..56]
+  header = empty_filter(capacity).save(sample)[..56]
   bytes = with_checksum(header + List.filled(bucket_count * width / 2, u8(0)))
   expect load(forged(bytes, [(:width, u64(width))])) fails :damaged
 }
@@ -119,7 +119,7 @@ test "sizes that are only stated take no memory" {
 }
 
 test "saving and loading each take little more memory than the bytes" {
-  filter = holding([], capacity: 20_000)
+  filter = empty_filter(capacity: 20_000)
   bytes = filter.save(sample)
   for_saving = sim.bytes_allocated(() => { _ = filter.save(sample) })
   for_loading = sim.bytes_allocated(() => { _ = load(bytes) })
@@ -131,7 +131,7 @@ test "saving and loading each take little more memory than the bytes" {
 test "any table loads with its true size, and then works by the old rules" (pattern: List<u8>) {
   slots = List.filled_by(80, at => if pattern.is_empty() { 0 } else { pattern[at % pattern.size] })
   size = slots.count(value => value != 0)
-  header = holding([], capacity: 10).save(sample)[..56]
+  header = empty_filter(capacity: 10).save(sample)[..56]
   bytes = forged(with_checksum(header + slots), [(:size, u64(size))])
   var filter = load(bytes), stored = List<Int>()
   expect filter.size() == size and filter.save(sample) == bytes

@@ -2,10 +2,10 @@
 
 import cuckoo { Filter, InsertError }
 import random
-import ./samples { eight_fives, first_numbers, hash_name, holding, load, sample }
+import ./helpers { eight_fives, empty_filter, first_numbers, hash_name, holding, load, sample }
 
 test "a loaded filter has the saved one's copies, and is separate from it" {
-  first = samples.two_herons_and_an_otter()
+  first = helpers.two_herons_and_an_otter()
   bytes = first.save("probe")
   var loaded = Filter<Str>.load(bytes, hash_name, "probe")
   expect loaded.size() == 3 and loaded.capacity == 1000 and loaded.size_in_bytes() == 1408
@@ -71,7 +71,7 @@ test "a crowded filter and its loaded copy answer 10,000 more calls alike" {
 // The items repeat, and overfill its 80 slots.
 test "a filter of any width loads, with its repeats and its false positives" {
   width = each(8..=57)
-  var filter = holding([], capacity: 10, rate: 0.5.powi(width - 1), seed: u64.max_value())
+  var filter = empty_filter(capacity: 10, rate: 0.5.powi(width - 1), seed: u64.max_value())
   expect filter.size_in_bytes() == 10 * width + 8
   for n in 0..100 { _ = refusal_of(edit filter, n % 60) }
 

@@ -1,14 +1,14 @@
 // The files in version_1/ were saved by the first release that could save. Never make them again:
 // if one of these tests fails, a change has broken the filters that users have on their disks.
 
-import ./samples { first_numbers, holding, load, sample }
+import ./helpers { empty_filter, first_numbers, holding, load, sample }
 
 const empty: [u8] = embed "version_1/empty.bin"
 const crowded: [u8] = embed "version_1/crowded.bin"
 const widest: [u8] = embed "version_1/widest.bin"
 
 test "the same settings and calls still save to the same bytes" {
-  expect holding([], capacity: 0).save(sample) == empty
+  expect empty_filter(capacity: 0).save(sample) == empty
   expect holding(first_numbers(1087), capacity: 1000).save(sample) == crowded
   expect holding(first_numbers(100), capacity: 100, rate: 7e-17).save(sample) == widest
 }
