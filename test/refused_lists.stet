@@ -1,4 +1,4 @@
-// Has long lists refused in large filters. That has to leave no trace, and take time only for the
+// Has lists refused in large filters. That has to leave no trace, and take time only for the
 // items that were tried. The limits on time are generous, so that a busy machine doesn't fail.
 
 import cuckoo { Filter, InsertAllError }
@@ -14,6 +14,25 @@ fn have_refused(edit filter: Filter<Int>, items: [Int], position: Size) {
   }
 
   fail Broken.wrong_answer
+}
+
+// If a refusal's time went by the table's size, which is 13 MB, this would take many minutes.
+fn refuse_a_million_short_lists() {
+  capacity = 10_000_000
+  items = first_numbers(capacity)
+  start = Clock.monotonic()
+  var filter = holding(items, capacity)
+  deadline = Clock.monotonic() + (Clock.monotonic() - start) * 25
+
+  // With eight copies of -1 stored, a ninth is refused, after the new item before it has gone in.
+  filter.insert_all(List.filled(8, -1))
+  before = filter.save(sample)
+  for n in capacity..capacity + 1_000_000 {
+    have_refused(edit filter, [n, -1], position: 1)
+    if Clock.monotonic() > deadline { fail Broken.too_slow("refusing short lists") }
+  }
+
+  if filter.save(sample) != before { fail Broken.refusal_left_a_trace }
 }
 
 fn refuse_at_the_start() {
@@ -108,6 +127,7 @@ fn compare_with_the_items_tried(capacity: Int) {
 fn main() {
   for capacity in [100_000, 10_000_000, 50_000_000] { compare_with_the_items_tried(capacity) }
   refuse_early_and_late()
+  refuse_a_million_short_lists()
   refuse_at_the_start()
   skip_the_refused_items()
   Console.print("refused lists left no trace, and took time only for the items that were tried")
