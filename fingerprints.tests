@@ -22,47 +22,47 @@ test "second buckets are spread over the whole table, however large it is" {
 }
 
 test "a hash fits eight times, and each removal takes one copy" (hash: u64) {
-  var filter = Table.new(each(2, 50), each(min_width, 16, 17, max_width), seed: 0)
-  for _ in 0..8 { _ = filter.insert(hash) }
-  expect filter.insert(hash) fails :too_many_copies
+  var table = Table.new(each(2, 50), each(min_width, 16, 17, max_width), seed: 0)
+  for _ in 0..8 { _ = table.insert(hash) }
+  expect table.insert(hash) fails :too_many_copies
   for left in reverse 0..8 {
-    expect filter.remove(hash)
-    expect filter.size == left and filter.may_contain(hash) == (left > 0)
+    expect table.remove(hash)
+    expect table.size == left and table.may_contain(hash) == (left > 0)
   }
 
-  expect not filter.remove(hash)
+  expect not table.remove(hash)
 }
 
 test "removing a hash keeps another that has the same fingerprint and buckets" {
-  var filter = Table.new(2, min_width, seed: 0)
-  _ = filter.insert(0)
+  var table = Table.new(2, min_width, seed: 0)
+  _ = table.insert(0)
   var twin: u64 = 1
-  while not filter.may_contain(twin) { twin += 1 }
-  _ = filter.insert(twin)
-  expect filter.remove(0) and filter.may_contain(twin)
-  expect filter.remove(twin) and not filter.may_contain(0)
+  while not table.may_contain(twin) { twin += 1 }
+  _ = table.insert(twin)
+  expect table.remove(0) and table.may_contain(twin)
+  expect table.remove(twin) and not table.may_contain(0)
 }
 
 test "a full table refuses a new hash, and takes it once there's room" {
-  var filter = Table.new(2, 16, seed: 0)
-  for hash in 0..8 { _ = filter.insert(u64(hash)) }
-  expect filter.insert(8) fails :crowded
-  expect filter.remove(3)
-  expect filter.insert(8) succeeds
+  var table = Table.new(2, 16, seed: 0)
+  for hash in 0..8 { _ = table.insert(u64(hash)) }
+  expect table.insert(8) fails :crowded
+  expect table.remove(3)
+  expect table.insert(8) succeeds
 }
 
 // Inserts 0, 1, 2 and so on, until one is refused.
 fn filled(bucket_count: BucketCount, width: Width, seed: u64) -> Table {
-  var filter = Table.new(bucket_count, width, seed)
+  var table = Table.new(bucket_count, width, seed)
   loop {
-    _ = filter.insert(u64(filter.size)) catch _ { return filter }
+    _ = table.insert(u64(table.size)) catch _ { return table }
   }
 }
 
 test "evictions fill over 95% of the slots, and lose nothing" {
-  filter = filled(1000, each(min_width, 13, 16, 23), seed: 1)
-  expect filter.size > 3800
-  for hash in 0..filter.size { expect filter.may_contain(u64(hash)) }
+  table = filled(1000, each(min_width, 13, 16, 23), seed: 1)
+  expect table.size > 3800
+  for hash in 0..table.size { expect table.may_contain(u64(hash)) }
 }
 
 test "the same seed evicts the same way, and another seed doesn't" {
@@ -72,30 +72,30 @@ test "the same seed evicts the same way, and another seed doesn't" {
 
 // The hashes repeat, and there are more insertions than removals, so the table stays nearly full.
 test "a crowded table keeps every copy, and a refusal changes no byte" (seed: u64, width: Width) {
-  var filter = Table.new(each(2, 6, 16), width, seed), stored = List<u64>()
+  var table = Table.new(each(2, 6, 16), width, seed), stored = List<u64>()
   var rng = random.new(seed), refusals = 0
   for _ in 0..200 {
     if stored.is_empty() or rng.chance(0.8) {
       hash = u64(rng.below(80))
-      before = filter
-      _ = filter.insert(hash) catch refusal {
-        expect filter == before
-        expect filter.insert(hash) fails refusal
+      before = table
+      _ = table.insert(hash) catch refusal {
+        expect table == before
+        expect table.insert(hash) fails refusal
         refusals += 1
         continue
       }
 
       stored.push(hash)
     } else {
-      expect filter.remove(stored.swap_remove(rng.below(stored.size)))
+      expect table.remove(stored.swap_remove(rng.below(stored.size)))
     }
 
-    expect filter.size == stored.size and stored.all(hash => filter.may_contain(hash))
+    expect table.size == stored.size and stored.all(hash => table.may_contain(hash))
   }
 
   expect refusals > 0
-  for hash in stored { expect filter.remove(hash) }
-  expect filter == Table.new(filter.buckets.count, width, seed)
+  for hash in stored { expect table.remove(hash) }
+  expect table == Table.new(table.buckets.count, width, seed)
 }
 
 fn bytes_of(trails: [Trail]) -> List<u8> {
@@ -106,31 +106,31 @@ fn bytes_of(trails: [Trail]) -> List<u8> {
 
 // The table is overfilled, so there are trails of every length, with refusals among them.
 test "taking back each insertion, latest first, restores every byte" (seed: u64, width: Width) {
-  var filter = Table.new(each(2, 16, 64), width, seed), history = List<(Table, Trail)>()
+  var table = Table.new(each(2, 16, 64), width, seed), history = List<(Table, Trail)>()
   var rng = random.new(seed)
-  for _ in 0..filter.buckets.slot_count() + 10 {
-    before = filter
-    trail = filter.insert(u64(rng.below(400))) catch _ { continue }
+  for _ in 0..table.buckets.slot_count() + 10 {
+    before = table
+    trail = table.insert(u64(rng.below(400))) catch _ { continue }
     history.push((before, trail))
   }
 
-  var all_at_once = copy filter
+  var all_at_once = copy table
   all_at_once.take_back(bytes_of(history.map(((_, trail)) => trail)))
-  expect all_at_once == Table.new(filter.buckets.count, width, seed)
+  expect all_at_once == Table.new(table.buckets.count, width, seed)
 
   for (before, trail) in reverse history {
-    filter.take_back(bytes_of([trail]))
-    expect filter == before
+    table.take_back(bytes_of([trail]))
+    expect table == before
   }
 }
 
 test "the longest chain of evictions is taken back too" {
-  var filter = filled(100, 12, seed: 1), longest = 0
-  before = filter
+  var table = filled(100, 12, seed: 1), longest = 0
+  before = table
   for hash in 1000..5000 {
-    trail = filter.insert(u64(hash)) catch _ { continue }
-    filter.take_back(bytes_of([trail]))
-    expect filter == before
+    trail = table.insert(u64(hash)) catch _ { continue }
+    table.take_back(bytes_of([trail]))
+    expect table == before
     longest = max(longest, trail.evictions)
   }
 
@@ -138,7 +138,7 @@ test "the longest chain of evictions is taken back too" {
 }
 
 test "a trail from another table leaves the size exact" (trail: Trail) {
-  var filter = filled(16, 12, seed: 1)
-  filter.take_back(bytes_of([Trail { ..trail, room: trail.room % 70 }]))
-  expect filter == Table.unpack(filter.shape(), filter.seed, filter.packed())
+  var table = filled(16, 12, seed: 1)
+  table.take_back(bytes_of([Trail { ..trail, room: trail.room % 70 }]))
+  expect table == Table.unpack(table.shape(), table.seed, table.packed())
 }

@@ -7,13 +7,15 @@ import ./helpers { hash_name, hash_number }
 
 const readme: [u8] = embed "../README.md"
 
-// The first text in quotes on a line that names the sample.
+// The text that README.md's example declares as its `sample`.
 fn example_sample() -> Text {
-  for line in readme.utf8_lossy().lines() {
-    if line.contains("sample") and line.split('"').get(1) is some(sample) { return sample }
-  }
+  declared = readme.utf8_lossy().lines().filter_map(line => {
+    rest = try line.strip_prefix(`const sample = "`)
+    Text(try rest.strip_suffix(`"`))
+  })
 
-  panic("README.md has no sample")
+  [sample] = declared else panic("README.md has to declare exactly one sample")
+  sample
 }
 
 fn herons() -> List<Text> { List.filled_by(1000, n => "Heron{n}") }

@@ -128,7 +128,7 @@ test "saving and loading each take little more memory than the bytes" {
 }
 
 // Its 80 slots are a byte each, and no run of calls need have filled them that way.
-test "any table loads with its true size, and then works by the old rules" (pattern: List<u8>) {
+test "any table loads with its true size, and keeps what it's then given" (pattern: List<u8>) {
   slots = List.filled_by(80, at => if pattern.is_empty() { 0 } else { pattern[at % pattern.size] })
   size = slots.count(value => value != 0)
   header = empty_filter(capacity: 10).save(sample)[..56]
