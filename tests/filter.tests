@@ -1,8 +1,9 @@
 // These see the package as its users do.
 
-import cuckoo { Filter }
+import cuckoo { Filter, InsertAllError }
 import ./helpers {
-  allowing_for_chance, empty_filter, false_positives_of, hash_bytes, hash_name, overfilled,
+  allowing_for_chance, empty_filter, false_positives_of, first_numbers, hash_bytes, hash_name,
+  holding, overfilled,
 }
 
 test "a name is found until its last copy is removed" {
@@ -35,6 +36,28 @@ test "the worst possible hash is refused its ninth item, and denies none" {
   for n in 0..8 { filter.insert(n) }
   expect filter.insert(8) fails :too_many_copies
   for n in 0..8 { expect filter.may_contain(n) and filter.remove(n) }
+}
+
+test "removing an item that was never inserted loses the one that it looks like" {
+  items = first_numbers(1000)
+  var filter = holding(items, capacity: 1000)
+  expect filter.remove(2037) and filter.size() == 999
+  expect items.filter(n => not filter.may_contain(n)) == [219]
+}
+
+test "items that look alike share their eight copies" {
+  var filter = holding(List.filled(8, 219), capacity: 1000)
+  expect filter.insert(2037) fails :too_many_copies
+  expect filter.insert_all([1, 2037]) fails InsertAllError { position: 1, reason: :too_many_copies }
+  expect filter.size() == 8 and not filter.may_contain(1)
+  expect filter.remove(219)
+  expect filter.insert(2037) succeeds
+}
+
+test "seven copies of each item crowd a filter that's nearly empty" {
+  var filter = holding(List.filled_by(33, at => at / 7), capacity: 1000)
+  expect filter.insert(4) fails :crowded
+  expect filter.size() == 33 and first_numbers(5).all(n => filter.may_contain(n))
 }
 
 test "a filter takes as many distinct items as its capacity" {

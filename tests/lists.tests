@@ -125,6 +125,23 @@ test "a long list leaves no trace, whether it's refused before or after the tabl
   }
 }
 
+// In this table, 736 items are the most that are undone by trails alone.
+test "a list goes in whole or not at all, on both sides of the longest that needs no copy" {
+  length = each(736, 737)
+  stored = List.filled(8, -1) + first_numbers(9000)
+  var filter = holding(stored, capacity: 10_000)
+  before = filter.save(sample)
+  items = List.filled_by(length, n => 9000 + n)
+  position = length - 1
+  refusal = InsertAllError { position, reason: :too_many_copies }
+  expect filter.insert_all(items[..position] + [-1]) fails refusal
+  expect filter.save(sample) == before
+
+  filter.insert_all(items)
+  expect filter.size() == 9008 + length
+  expect filter.save(sample) == holding(stored + items, capacity: 10_000).save(sample)
+}
+
 fn hash_all_but_13(number: Int) -> u64 {
   if number == 13 { panic("13 was tried") }
   u64.wrap(number)

@@ -3,7 +3,9 @@
 import crc
 import cuckoo { Filter, LoadError }
 import sim
-import ./helpers { eight_fives, empty_filter, hash_name, hash_number, load, sample }
+import ./helpers {
+  eight_fives, empty_filter, first_numbers, hash_name, hash_number, holding, load, sample,
+}
 
 fn saved_names() -> List<u8> { helpers.two_herons_and_an_otter().save("probe") }
 fn load_names(bytes: [u8]) -> Filter<Str> { Filter<Str>.load(bytes, hash_name, "probe") }
@@ -52,6 +54,16 @@ test "another hash function or sample is refused, unless the bytes are damaged t
   expect Filter<Int>.load(forged(bytes, [(:size, 7)]), hash_plus_one, sample) fails :damaged
 }
 
+fn hash_shifted(number: Int) -> u64 { hash_number(number) <<% 32 }
+
+test "another hash function gets past a sample that it agrees on, and then denies items" {
+  items = first_numbers(1000)
+  filter = holding(items, capacity: 1000)
+  loaded = Filter<Int>.load(filter.save(0), hash_shifted, 0)
+  expect loaded.size() == 1000 and items.count(n => loaded.may_contain(n)) == 9
+  expect Filter<Int>.load(filter.save(sample), hash_shifted, sample) fails :different_hash
+}
+
 table Field    | at: Int | length: Int {
   version      | 8       | 4
   width        | 12      | 4
@@ -95,6 +107,19 @@ test "a right checksum doesn't save bytes whose parts disagree" {
   // This table is as long as the real one, but has too few buckets for its capacity.
   empty = empty_filter(capacity: 1000).save(sample)
   expect load(forged(empty, [(:bucket_count, 140), (:width, 20)])) fails :damaged
+}
+
+test "a forged capacity loads only if it calls for the same number of buckets" {
+  items = first_numbers(1000)
+  saved = holding(items, capacity: 1000).save(sample)
+  for capacity in [996, 1003] {
+    bytes = forged(saved, [(:capacity, u64(capacity))])
+    loaded = load(bytes)
+    expect loaded.capacity == capacity and loaded.size() == 1000
+    expect items.all(n => loaded.may_contain(n)) and loaded.save(sample) == bytes
+  }
+
+  expect load(forged(saved, [(:capacity, each(995, 1004))])) fails :damaged
 }
 
 test "a right checksum doesn't save a table that's too short or too long" {

@@ -15,6 +15,18 @@ test "a loaded filter has the saved one's copies, and is separate from it" {
   expect first.size() == 3 and first.may_contain("heron")
 }
 
+test "saved bytes hold the filter as it was when it was saved" {
+  var filter = empty_filter(capacity: 1000)
+  filter.insert_all([1, 2])
+  bytes = filter.save(sample)
+  filter.insert(3)
+  expect filter.remove(1)
+
+  loaded = load(bytes)
+  expect loaded.size() == 2 and loaded.may_contain(1) and loaded.may_contain(2)
+  expect not loaded.may_contain(3)
+}
+
 test "an empty filter, a full one and one with the widest fingerprints all load" {
   (capacity, rate, size, memory) =
     each((0, 0.01, 0, 72), (10, 0.01, 80, 88), (100, 7e-17, 100, 1262))
