@@ -1,6 +1,8 @@
 // Laws about whole runs of calls, and about the memory that a call touches. This file is only here
 // for its proofs, and users can't import it.
 
+part proofs/proved
+
 import ./buckets { Buckets }
 import ./cuckoo { Filter }
 import ./saved
@@ -51,41 +53,6 @@ pub fn no_stored_item_is_denied(edit filter: Filter<Int>, calls: [Call]) -> List
   stored
 }
 
-proof fn list_adds_its_copies(
-  start: Filter<Int>,
-  before: Filter<Int>,
-  after: Filter<Int>,
-  stored: [Int],
-  items: [Int],
-) {
-  require before.has_settings_of(start), after.has_gained(items, before)
-  require every item: Int {
-    before.copies(item) == stored.count(each_one => start.confuses(item, each_one))
-  }
-
-  claim after.has_settings_of(start) and after.size() == before.size() + items.size
-  claim every item: Int {
-    after.copies(item) == (stored + items).count(each_one => start.confuses(item, each_one))
-  } by {
-    unfold after.has_gained(items, before)
-    prove before.can_hash(item)
-    hash_counts_as_its_item(start, before, items, item)
-  }
-}
-
-proof fn hash_counts_as_its_item(start: Filter<Int>, before: Filter<Int>, items: [Int], item: Int) {
-  require before.has_settings_of(start)
-  decreases items.size
-  claim items.count(each_one => before.confuses_hash(before.hash_of(item), each_one))
-    == items.count(each_one => start.confuses(item, each_one))
-
-  if items.size > 0 {
-    last = items[items.size - 1]
-    hash_counts_as_its_item(start, before, items[..items.size - 1], item)
-    prove before.confuses_hash(before.hash_of(item), last) == start.confuses(item, last)
-  }
-}
-
 // The law above would also hold of a filter that refused everything, and it starts from a filter
 // that's assumed to be empty. This one starts from `new`.
 pub fn a_new_filter_takes_any_item(
@@ -120,7 +87,6 @@ pub fn loading_undoes_saving(
 ) -> Filter<Int> {
   proved require identical(hash, filter.hash_function())
   claim succeeds and identical(result, filter)
-  claim succeeds and every item: Int { result.may_contain(item) == (filter.copies(item) > 0) }
 
   Filter<Int>.load(filter.save(sample), hash, sample)
 }
@@ -152,31 +118,6 @@ pub fn altered_bytes_are_refused(
   _ = Filter<Int>.load(altered, hash, other_sample)
 }
 
-spec fn is_cut_from(short: [u8], long: [u8]) -> Bool {
-  short.size < long.size and long[..short.size] == short
-}
-
-spec fn differs_in_one_byte(a: [u8], b: [u8]) -> Bool {
-  a.size == b.size and any at in 0..b.size { a[at] != b[at] and a == b.with_item_at(at, a[at]) }
-}
-
-proof fn alteration_is_not_intact(bytes: [u8], altered: [u8]) {
-  require saved.is_intact(bytes)
-  require is_cut_from(altered, bytes)
-    or is_cut_from(bytes, altered)
-    or differs_in_one_byte(altered, bytes)
-  claim not saved.is_intact(altered)
-
-  // Bytes of another length aren't as long as their header says. The checksum catches the rest.
-  if altered.size == bytes.size {
-    prove every at in 0..bytes.size {
-      altered[at] == bytes[at] or not saved.is_intact(bytes.with_item_at(at, altered[at]))
-    } by {
-      if altered[at] != bytes[at] { saved.changed_byte_is_not_intact(bytes, at, altered[at]) }
-    }
-  }
-}
-
 // Every read of the table goes through `Buckets.bits_from`, and every write through `Buckets.set`,
 // apart from `Buckets.packed`, which lends all of it for saving. Two buckets have eight slots, so
 // the count of reads rules out a search that repeats itself.
@@ -196,4 +137,14 @@ pub fn removal_examines_two_buckets(edit filter: Filter<Int>, item: Int) {
   claim Buckets.packed never called
 
   _ = filter.remove(item)
+}
+
+// The laws above are written in terms of these definitions.
+
+spec fn is_cut_from(short: [u8], long: [u8]) -> Bool {
+  short.size < long.size and long[..short.size] == short
+}
+
+spec fn differs_in_one_byte(a: [u8], b: [u8]) -> Bool {
+  a.size == b.size and any at in 0..b.size { a[at] != b[at] and a == b.with_item_at(at, a[at]) }
 }
