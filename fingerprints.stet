@@ -1,9 +1,10 @@
-// The cuckoo table itself. It sees only the items' 64-bit hashes.
+// The cuckoo table itself. It sees only the items' 64-bit hashes. Taking insertions back is in
+// undoing/table.stet.
 //
 // Careful: saved filters depend on where a hash goes and on which fingerprints are evicted, so a
 // change to either has to keep the old way for them. tests/version_1.tests checks that.
 
-part proofs/fingerprints
+part undoing/table, proofs/fingerprints
 
 import splitmix
 import ./buckets {
@@ -19,7 +20,6 @@ const vacant: u64 = 0
 const max_evictions = 250
 
 type EvictionCount = Int where 0 <= it <= max_evictions
-type Offset = Int where 0 <= it < slots_per_bucket
 
 // Why an insertion failed. `crowded` means that no room was found for the item. Either the filter
 // is nearly full, or repeated items are competing for a few buckets, which can happen even in a
@@ -39,39 +39,6 @@ InsertError is Shown {
 
 // A fingerprint, and one of the two buckets that may hold it.
 data Entry { bucket: Int, fingerprint: u64 }
-
-// Enough to follow an insertion backwards, however many fingerprints it evicted.
-pub type Trail {
-  // The slot that was vacant, where the last fingerprint to move came to rest.
-  room: Size,
-  evictions: EvictionCount = 0,
-  // The last eviction was at `last_offset` in its bucket. The others were drawn from `choices`.
-  choices: u64 = 0,
-  last_offset: Offset = 0,
-}
-
-pub const trail_bytes = 18
-
-// Trails are kept as bytes, so that their memory can later hold a copy of the table.
-pub fn Trail.append_to(self, edit trails: List<u8>) {
-  claim trails.size == old trails.size + trail_bytes and trails[..old trails.size] == old trails
-  claim last_trail(trails) == self
-
-  trails.put_le64(u64(@room))
-  trails.put_le64(@choices)
-  trails.push(u8(@evictions))
-  trails.push(u8(@last_offset))
-}
-
-fn last_trail(trails: [u8]) -> Trail? {
-  at = try Size.of(trails.size - trail_bytes)
-  Trail {
-    room: try Size.of(trails.load_le64(at)),
-    choices: trails.load_le64(at + 8),
-    evictions: try EvictionCount.of(trails[at + 16]),
-    last_offset: try Offset.of(trails[at + 17]),
-  }
-}
 
 // The number of buckets is even, which `other_bucket` relies on.
 pub type Table { buckets: Buckets, pub readonly seed: u64, pub readonly size: Size }
@@ -97,15 +64,6 @@ pub fn Table.unpack(shape: Shape, seed: u64, packed: [u8]) -> Table {
   var size = 0
   for slot in 0..buckets.slot_count() { size += Int(buckets.get(slot) != vacant) }
   Table { buckets, seed, size }
-}
-
-// Allocates nothing if `memory` has room for `size_in_bytes()`.
-pub fn Table.copy_into(self, take memory: List<u8>) -> Table {
-  claim identical(result, self)
-
-  buckets = Buckets.unpack(@buckets.count, @buckets.width, @packed(), memory)
-  proof same_packed_is_same_buckets(buckets, @buckets)
-  Table { buckets, seed: @seed, size: @size }
 }
 
 pub fn Table.size_in_bytes(self) -> Int { @buckets.size_in_bytes() }
@@ -159,33 +117,6 @@ pub fn Table.insert(edit self, hash: u64) -> Trail fails InsertError {
   @size += 1
   proof entries_give_hashes(old self, self, 1, hash)
   trail
-}
-
-// Undoes the latest insertions, given their trails. Unlike removals, that also moves back every
-// fingerprint that they evicted.
-//
-// Careful: this has to accept any bytes as trails. Generic code calls it, so each user's release
-// would have to prove a `require` or a `proved require` again, and some can't.
-pub fn Table.take_back(edit self, trails: [u8]) {
-  claim every before: Table {
-    if (old self).leads_back_to(before, trails) { identical(self, before) }
-  } by {
-    if (old self).leads_back_to(before, trails) {
-      same_slots_is_same_buckets(@buckets, before.buckets)
-    }
-  }
-
-  claim terminates
-
-  var left = trails
-  while last_trail(left) is some(trail) and trail.room < @buckets.slot_count() {
-    decreases left.size
-    invariant @has_settings_of(old self) and @size == occupied_slots(@buckets)
-    invariant @slots_without(left) == (old self).slots_without(trails)
-
-    if pull_out(edit @buckets, trail).fingerprint != vacant { @size -= 1 }
-    left = left[..left.size - trail_bytes]
-  }
 }
 
 // Removes one copy of the hash's fingerprint, and returns whether there was one.
@@ -271,36 +202,6 @@ fn force_into(
   put(edit buckets, slot, evicted)
   proof undoing_restores(old buckets, changed, buckets, slot)
   none
-}
-
-// Undoes a trail's evictions, from the last to the first, and returns the entry that began them.
-// Each evicted fingerprint came from its other bucket, where it takes its old slot back.
-fn pull_out(edit buckets: Buckets, trail: Trail) -> Entry {
-  require buckets.count % 2 == 0, trail.room < buckets.slot_count()
-  decreases trail.evictions
-  claim buckets.count == old buckets.count and buckets.width == old buckets.width
-  claim 0 <= result.bucket < buckets.count and result.fingerprint <= buckets.max_value
-  claim rewound(buckets.count, (old buckets).slots(), trail)
-    == Rewound { slots: buckets.slots(), entry: result }
-  claim occupied_slots(buckets) == occupied_slots(old buckets) - Int(result.fingerprint != vacant)
-
-  if trail.evictions == 0 { return exchange(edit buckets, trail.room, vacant) }
-
-  var choices = trail.choices
-  drawn = Int(splitmix.next(edit choices) % slots_per_bucket)
-  offset = if trail.evictions == 1 { trail.last_offset } else { drawn }
-  evicted = pull_out(edit buckets, Trail { ..trail, evictions: trail.evictions - 1, choices })
-  bucket = other_bucket(buckets.count, evicted.bucket, evicted.fingerprint)
-  exchange(edit buckets, bucket * slots_per_bucket + offset, evicted.fingerprint)
-}
-
-// Writes a slot, and returns the entry that was there.
-fn exchange(edit buckets: Buckets, slot: Int, value: u64) -> Entry {
-  require 0 <= slot < buckets.slot_count(), value <= buckets.max_value
-
-  fingerprint = buckets.get(slot)
-  buckets.set(slot, value)
-  Entry { bucket: slot / slots_per_bucket, fingerprint }
 }
 
 // Writes a slot. Its claims say what that does to the fingerprints that can be found.
@@ -390,23 +291,6 @@ pub spec fn Table.has_changed_by(self, change: Int, hash: u64, before: Table) ->
   @size == before.size + change and @has_settings_of(before) and every other: u64 {
     @copies(other) == before.copies(other) + if before.confuses(other, hash) { change } else { 0 }
   }
-}
-
-// Whether following the trail backwards leads from this table to `before`.
-pub spec fn Table.came_from(self, before: Table, trail: Trail) -> Bool {
-  @has_settings_of(before)
-    and @size == before.size + 1
-    and trail.room < @buckets.slot_count()
-    and rewound(@buckets.count, @buckets.slots(), trail).slots == before.buckets.slots()
-}
-
-// Whether following each of the trails backwards, latest first, leads from this table to `before`.
-pub spec fn Table.leads_back_to(self, before: Table, trails: [u8]) -> Bool {
-  @has_settings_of(before) and @slots_without(trails) == before.buckets.slots()
-}
-
-spec fn Table.slots_without(self, trails: [u8]) -> [u64] {
-  all_rewound(@buckets.count, @buckets.slots(), trails)
 }
 
 pub spec fn Table.has_settings_of(self, other: Table) -> Bool {

@@ -1,4 +1,4 @@
-// Lemmas about how many copies of a fingerprint can be found, and what undoing a trail does.
+// Lemmas about how many copies of a fingerprint can be found.
 
 part of fingerprints
 
@@ -88,44 +88,5 @@ pub proof fn only_table_with_its_bytes(table: Table) {
     if other.has_settings_of(table) and other.packed() == table.packed() {
       same_packed_is_same_buckets(other.buckets, table.buckets)
     }
-  }
-}
-
-// The slots from before an insertion, and the entry that it put in.
-spec data Rewound { slots: List<u64>, entry: Entry }
-
-// What `pull_out` does to the slots. It links an insertion to the later call that takes it back.
-spec fn rewound(count: BucketCount, slots: [u64], trail: Trail) -> Rewound {
-  require count % 2 == 0, slots.size == count * slots_per_bucket, trail.room < slots.size
-  decreases trail.evictions
-  claim result.slots.size == slots.size and 0 <= result.entry.bucket < count
-
-  if trail.evictions == 0 {
-    entry = Entry { bucket: trail.room / slots_per_bucket, fingerprint: slots[trail.room] }
-    return Rewound { slots: slots.with_item_at(trail.room, vacant), entry }
-  }
-
-  var choices = trail.choices
-  random = splitmix.next(edit choices)
-  drawn = Int(random % slots_per_bucket)
-  later = rewound(count, slots, Trail { ..trail, evictions: trail.evictions - 1, choices })
-  bucket = other_bucket(count, later.entry.bucket, later.entry.fingerprint)
-  slot = bucket * slots_per_bucket + if trail.evictions == 1 { trail.last_offset } else { drawn }
-  Rewound {
-    slots: later.slots.with_item_at(slot, later.entry.fingerprint),
-    entry: Entry { bucket, fingerprint: later.slots[slot] },
-  }
-}
-
-// What `take_back` does to the slots.
-spec fn all_rewound(count: BucketCount, slots: [u64], trails: [u8]) -> [u64] {
-  require count % 2 == 0, slots.size == count * slots_per_bucket
-  decreases trails.size
-
-  if trails.size > Size.max_items() { return slots }  // No real list is this long.
-  if last_trail(trails) is some(trail) and trail.room < slots.size {
-    all_rewound(count, rewound(count, slots, trail).slots, trails[..trails.size - trail_bytes])
-  } else {
-    slots
   }
 }
