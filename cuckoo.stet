@@ -10,12 +10,11 @@ pub module
 
 must not panic
 
+part undoing/filter, proofs/cuckoo
+
 import ./fingerprints { Table, Trail, trail_bytes }
 import ./saved
 import ./sizing
-
-// Copying this much of the table takes about as long as inserting an item.
-const bytes_copied_per_item = 512
 
 pub type SettingsError = sizing.SettingsError
 pub type InsertError = fingerprints.InsertError
@@ -94,76 +93,14 @@ pub fn Filter.insert_all(edit self, items: [T]) fails InsertAllError {
   claim if fails refusal { (old self).refuses(items, refusal) }
   claim if succeeds {
     every item in items { @can_hash(item) and @copies(item) > 0 }
+  } by {
+    @gained_items_are_present(items, old self)
   }
 
   claim if items.is_empty() { succeeds }
   claim terminates
 
-  var memory = List<u8>()
-  memory.reserve_exact(min(items.size * trail_bytes, @size_in_bytes()))
-  if items.size * trail_bytes <= @size_in_bytes() { return @insert_with_trails(items, edit memory) }
-
-  // This list's trails would be larger than a copy of the table, but copying would make an early
-  // refusal slow. So enough items to pay for the copy are tried first. They're taken back, since
-  // the copy overwrites their trails.
-  @insert_with_trails(items[..@size_in_bytes() / bytes_copied_per_item], edit memory)
-  @stored.take_back(memory)
-  @insert_with_backup(items, memory)
-}
-
-// Undoes a refused list by putting back a copy of the whole table, which it keeps in `memory`.
-fn Filter.insert_with_backup(edit self, items: [T], take memory: List<u8>) fails InsertAllError {
-  claim if fails { identical(self, old self) } else { @has_gained(items, old self) }
-  claim if succeeds { identical(self, (old self).one_at_a_time(items)) }
-  claim if fails refusal { (old self).refuses(items, refusal) }
-
-  backup = @stored.copy_into(memory)
-  for position, item in items {
-    invariant @has_gained(items[..position], old self)
-    invariant identical(self, (old self).one_at_a_time(items[..position]))
-
-    spec earlier = self
-    _ = @insert_listed(item) catch reason {
-      @stored = backup
-      fail InsertAllError { position, reason }
-    }
-
-    proof @gains_add_up(earlier, old self, items, position)
-  }
-}
-
-// Undoes a refused list by taking back each insertion. One that goes in leaves its `trails`.
-fn Filter.insert_with_trails(edit self, items: [T], edit trails: List<u8>) fails InsertAllError {
-  claim if fails { identical(self, old self) } else { @has_gained(items, old self) }
-  claim if succeeds { identical(self, (old self).one_at_a_time(items)) }
-  claim if fails refusal { (old self).refuses(items, refusal) }
-  claim if succeeds { @stored.leads_back_to(old @stored, trails) }
-
-  trails.clear()
-  for position, item in items {
-    invariant @has_gained(items[..position], old self)
-    invariant identical(self, (old self).one_at_a_time(items[..position]))
-    invariant @stored.leads_back_to(old @stored, trails)
-
-    spec earlier = self
-    @insert_listed(item).append_to(edit trails) catch reason {
-      @stored.take_back(trails)
-      fail InsertAllError { position, reason }
-    }
-
-    proof @gains_add_up(earlier, old self, items, position)
-  }
-}
-
-// Does what `insert` does, and returns the trail. It has the claims that a list's proof needs,
-// which would burden every user's proof if `insert` had them.
-fn Filter.insert_listed(edit self, item: T) -> Trail fails InsertError {
-  claim if fails { identical(self, old self) } else { @has_taken(item, old self) }
-  claim if succeeds { identical(self, (old self).with_item(item)) }
-  claim if fails reason { (old self).with_item(item) fails reason }
-  claim if succeeds { @stored.came_from(old @stored, result) }
-
-  @stored.insert(@hash(item))
+  @insert_or_undo(items)
 }
 
 // Removes one copy of the item, or returns false if it's certainly absent.
@@ -325,22 +262,4 @@ pub spec fn Filter.hash_function(self) -> fn(T) -> u64 { @hash }
 // Whether the bytes hold the filter and its hash of the sample, laid out as README.md says.
 pub spec fn Filter.is_saved_as(self, bytes: [u8], sample: T) -> Bool {
   saved.is_saved_form(bytes, @capacity, @stored, @hash(sample))
-}
-
-proof fn Filter.gains_add_up(self, earlier: Filter<T>, start: Filter<T>, items: [T], at: Int) {
-  require 0 <= at < items.size
-  require earlier.has_gained(items[..at], start), @has_taken(items[at], earlier)
-  claim @has_gained(items[..at + 1], start)
-
-  unfold earlier.has_gained(items[..at], start)
-  unfold @has_gained(items[..at + 1], start)
-  prove earlier.hash_of(items[at]) == start.hash_of(items[at])
-  prove every a: u64, b: u64 { earlier.stored.confuses(a, b) == start.stored.confuses(a, b) }
-}
-
-internal proof fn Filter.saves_one_way(self, a: [u8], b: [u8], sample: T) {
-  require @is_saved_as(a, sample), @is_saved_as(b, sample)
-  claim a == b
-
-  saved.saved_form_is_unique(a, b, @capacity, @stored, @hash(sample))
 }

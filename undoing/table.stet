@@ -1,5 +1,5 @@
-// The table's two ways to undo insertions. It can follow their trails backwards, or it can be
-// copied beforehand.
+// The table's two ways to undo insertions: following their trails backwards, and being copied
+// beforehand. filter.stet chooses between them.
 
 part of fingerprints
 
