@@ -4,9 +4,10 @@ part of cuckoo
 
 proof fn Filter.gains_add_up(self, earlier: Filter<T>, start: Filter<T>, items: [T], at: Int) {
   require 0 <= at < items.size
-  require earlier.has_gained(items[..at], start), @has_taken(items[at], earlier)
+  require earlier.has_gained(items[..at], start), @has_gained([items[at]], earlier)
   claim @has_gained(items[..at + 1], start)
 
+  unfold @has_gained([items[at]], earlier)
   unfold earlier.has_gained(items[..at], start)
   unfold @has_gained(items[..at + 1], start)
   prove earlier.hash_of(items[at]) == start.hash_of(items[at])

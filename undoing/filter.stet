@@ -69,7 +69,7 @@ fn Filter.insert_with_backup(edit self, items: [T], take scratch: List<u8>) fail
 // Does what `insert` does, and returns the trail. It has the claims that a list's proof needs,
 // which would burden every user's proof if `insert` had them.
 fn Filter.insert_returning_trail(edit self, item: T) -> Trail fails InsertError {
-  claim if fails { identical(self, old self) } else { @has_taken(item, old self) }
+  claim if fails { identical(self, old self) } else { @has_gained([item], old self) }
   claim if succeeds { identical(self, (old self).with_item(item)) }
   claim if fails reason { (old self).with_item(item) fails reason }
   claim if succeeds { @stored.came_from(old @stored, result) }
