@@ -31,6 +31,7 @@ fn Filter.insert_with_trails(edit self, items: [T], edit trails: List<u8>) fails
 
   trails.clear()
   for position, item in items {
+    // The items before this one have gone in, just as single insertions would put them.
     invariant @has_gained(items[..position], old self)
     invariant identical(self, (old self).one_at_a_time(items[..position]))
     invariant @stored.leads_back_to(old @stored, trails)
@@ -53,6 +54,7 @@ fn Filter.insert_with_backup(edit self, items: [T], take scratch: List<u8>) fail
 
   backup = @stored.copy_into(scratch)
   for position, item in items {
+    // The items before this one have gone in, just as single insertions would put them.
     invariant @has_gained(items[..position], old self)
     invariant identical(self, (old self).one_at_a_time(items[..position]))
 
